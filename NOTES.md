@@ -1,0 +1,18 @@
+# Notes
+
+## Open questions
+- **Should a table that is only weakly totally anti-symmetric be accepted?** The decimal table that
+  is usually published for Damm's method is one: it catches every slip, but has 0·9 = 9·0. We
+  refuse such a table by default, and accept it through a call that says "weak" in its name, so
+  that tickets from other software can be checked. Every table that we find has the full property.
+
+## Rules that must always hold
+1. A valid ticket with one character changed is never valid, even if that's the check character.
+2. A valid ticket with two unequal neighbours swapped is never valid, even if one is the check
+   character.
+3. A ticket that we issue is valid.
+4. No table is handed out or accepted unless it has passed an exhaustive test of its properties.
+5. We're told "impossible" for two or six symbols and for no other number. A search that reaches its
+   work limit stops, and says that instead.
+6. The same alphabet always gets the same table, so tickets that are already printed stay valid.
+7. Checking a ticket takes one lookup for each character, and allocates nothing.
