@@ -1,0 +1,90 @@
+// Tables for Damm's method, and the exhaustive test that each one has to pass.
+//
+// Write x·y for the entry in row x and column y. A table is a quasigroup if no row or column
+// repeats an entry. It's weakly totally anti-symmetric if (c·x)·y and (c·y)·x differ whenever x and
+// y do, and totally anti-symmetric if x·y and y·x then differ too.
+
+// An alphabet is made of ASCII characters, so no larger table could be used.
+pub const max_size = 128
+
+// The fields can't be written elsewhere, so every Table has been through the test below.
+pub type Table { pub readonly rows: List<List<Int>> }
+
+// Why a table was refused. Rows and columns are counted from 0.
+pub type Flaw =
+  | bad_size(Size)
+  | not_square(row: Size)
+  | out_of_range(row: Size, column: Size)
+  | repeat_in_row(row: Size)
+  | repeat_in_column(column: Size)
+  | misses_swap(c: Size, x: Size, y: Size)
+  | commutes(x: Size, y: Size)
+
+Flaw is Shown {
+  fn text(self) -> Text {
+    match self {
+      :bad_size(size) => "a table has from 1 to {max_size} rows, and this one has {size}"
+      :not_square(row) => "row {row} doesn't have as many entries as the table has rows"
+      :out_of_range(row, column) => "the entry in row {row}, column {column} isn't a row's number"
+      :repeat_in_row(row) => "row {row} repeats an entry"
+      :repeat_in_column(column) => "column {column} repeats an entry"
+      :misses_swap(c, x, y) => "from row {c}, the table misses a swap of {x} and {y}"
+      :commutes(x, y) => "{x} and {y} commute, so the table is only weakly totally anti-symmetric"
+    }
+  }
+}
+
+// Accepts the rows if they're a totally anti-symmetric quasigroup on the numbers from 0.
+pub fn Table.from_rows(rows: [List<Int>]) -> Table fails Flaw {
+  accepted = Table.from_weak_rows(rows)
+  for x in 0..rows.size {
+    for y in 0..x {
+      if rows[x][y] == rows[y][x] { fail :commutes(x, y) }
+    }
+  }
+
+  accepted
+}
+
+// Like from_rows, but lets x·y equal y·x, as the usual published table for ten digits does. Such a
+// table catches the same slips.
+pub fn Table.from_weak_rows(rows: [List<Int>]) -> Table fails Flaw {
+  test_shape(rows)
+  test_repeats(rows)
+  test_swaps(rows)
+  Table { rows }
+}
+
+// The number of symbols that the table is for.
+pub fn Table.size(self) -> Size { @rows.size }
+
+fn test_shape(rows: [List<Int>]) fails Flaw {
+  if not 1 <= rows.size <= max_size { fail :bad_size(rows.size) }
+  for x in 0..rows.size {
+    if rows[x].size != rows.size { fail :not_square(x) }
+    for y in 0..rows.size {
+      if not 0 <= rows[x][y] < rows.size { fail :out_of_range(x, y) }
+    }
+  }
+}
+
+fn test_repeats(rows: [List<Int>]) fails Flaw {
+  for line in 0..rows.size {
+    for x in 0..rows.size {
+      for y in 0..x {
+        if rows[line][x] == rows[line][y] { fail :repeat_in_row(line) }
+        if rows[x][line] == rows[y][line] { fail :repeat_in_column(line) }
+      }
+    }
+  }
+}
+
+fn test_swaps(rows: [List<Int>]) fails Flaw {
+  for c in 0..rows.size {
+    for x in 0..rows.size {
+      for y in 0..x {
+        if rows[rows[c][x]][y] == rows[rows[c][y]][x] { fail :misses_swap(c, x, y) }
+      }
+    }
+  }
+}

@@ -1,0 +1,55 @@
+import ./plain
+
+fn is_accepted(rows: [List<Int>]) -> Bool {
+  _ = Table.from_rows(rows) catch _ { return false }
+  true
+}
+
+fn is_accepted_as_weak(rows: [List<Int>]) -> Bool {
+  _ = Table.from_weak_rows(rows) catch _ { return false }
+  true
+}
+
+test "a totally anti-symmetric quasigroup is accepted as it is" {
+  rows: List<List<Int>> = [[0, 1, 2], [2, 0, 1], [1, 2, 0]]
+  expect Table.from_rows(rows).rows == rows
+  expect Table.from_rows([[0]]).size() == 1
+}
+
+test "the published table is accepted only as a weak one" {
+  expect Table.from_weak_rows(plain.published_rows).rows == plain.published_rows
+  expect Table.from_rows(plain.published_rows) fails :commutes(_, _)
+}
+
+test "a refusal says where the flaw is" {
+  expect Table.from_rows([]) fails :bad_size(0)
+  expect Table.from_rows(List.filled(129, List.filled(129, 0))) fails :bad_size(129)
+  expect Table.from_rows([[0, 1], [1]]) fails :not_square(1)
+  expect Table.from_rows([[0, 1], [each(-1, 2), 0]]) fails :out_of_range(1, 0)
+  expect Table.from_rows([[0, 0], [1, 1]]) fails :repeat_in_row(0)
+  expect Table.from_rows([[0, 1], [0, 1]]) fails :repeat_in_column(0)
+  expect Table.from_rows([[0, 1, 2], [1, 2, 0], [2, 0, 1]]) fails :misses_swap(0, 1, 0)
+}
+
+test "every table of three symbols is judged as the definitions say" {
+  var accepted = 0
+  for code in 0..3.pow(9) {
+    rows = List.filled_by(3, x => List.filled_by(3, y => code / 3.pow(3 * x + y) % 3))
+    expect is_accepted(rows) == plain.is_totally_anti_symmetric(rows)
+    expect is_accepted_as_weak(rows) == plain.is_weakly_anti_symmetric(rows)
+    accepted += Int(is_accepted(rows))
+  }
+
+  // They are 2x + y + c, modulo 3, for each c.
+  expect accepted == 3
+}
+
+test "the published table with two rows exchanged is judged as the definitions say" {
+  var rows = copy plain.published_rows
+  rows.swap(each(0..10), each(0..10))
+  expect is_accepted_as_weak(rows) == plain.is_weakly_anti_symmetric(rows)
+}
+
+test "any rows at all are judged as the definitions say" (rows: List<List<Int>>) {
+  expect is_accepted(rows) == plain.is_totally_anti_symmetric(rows)
+}
