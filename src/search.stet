@@ -1,0 +1,45 @@
+// Finds a table: by formula where there is one, and otherwise by backtracking.
+
+import ./algebra
+import ./backtrack { Assumption }
+import ./quasigroup { Table, max_size }
+
+// This many steps take about two seconds. Ten symbols need 50,000, and fourteen need 9 million.
+pub const default_work_limit = 100_000_000
+
+pub type SymbolCount = Int where 1 <= it <= max_size
+
+// - impossible: no table of this size exists, so no amount of work would find one.
+// - out_of_effort: one exists, but the search reached its limit first.
+pub type NoTable = impossible(size: Size) | out_of_effort(size: Size, work_limit: Size)
+
+NoTable is Shown {
+  fn text(self) -> Text {
+    match self {
+      :impossible(size) => "no table exists for {size} symbols, so add or remove one"
+      :out_of_effort(size, work_limit) =>
+        "a table exists for {size} symbols, but none was found within a work_limit of {work_limit}"
+    }
+  }
+}
+
+pub fn find_table(size: SymbolCount, work_limit: Size) -> Table fails NoTable {
+  // Damm proved that every other size has a table. The tests confirm these two by trying them all.
+  if size is 2 | 6 { fail :impossible(size) }
+
+  rows = algebra.candidate(size) else { backtrack_for(size, work_limit) }
+  Table.from_rows(rows) catch flaw { panic("the search made a bad table: {flaw}") }
+}
+
+fn backtrack_for(size: SymbolCount, work_limit: Size) -> List<List<Int>> fails NoTable {
+  var work_left = work_limit
+  for assumption in [Assumption.rotation, :nothing] {
+    match backtrack.run(size, assumption, edit work_left) {
+      :found(rows) => return rows
+      :out_of_work => fail :out_of_effort(size, work_limit)
+      :exhausted => {}
+    }
+  }
+
+  panic("the search missed every table of a size that has one")
+}
