@@ -2,8 +2,13 @@
 
 pub module
 
+import ./src/checker
 import ./src/quasigroup
 import ./src/search
+
+pub type Checker = checker.Checker
+pub type BadAlphabet = checker.BadAlphabet
+pub type NotInAlphabet = checker.NotInAlphabet
 
 pub type Table = quasigroup.Table
 pub type Flaw = quasigroup.Flaw

@@ -30,3 +30,13 @@ pub fn is_totally_anti_symmetric(rows: [List<Int>]) -> Bool {
   is_weakly_anti_symmetric(rows)
     and symbols.all(x => symbols.all(y => x == y or rows[x][y] != rows[y][x]))
 }
+
+pub fn is_valid(alphabet: [u8], rows: [List<Int>], ticket: [u8]) -> Bool {
+  var state = 0
+  for character in ticket {
+    x = alphabet.find(character) else return false
+    state = rows[state][x]
+  }
+
+  ticket.size > 0 and state == 0
+}

@@ -1,0 +1,104 @@
+import ./plain
+
+const digits = "0123456789"
+
+fn published() -> Checker {
+  Checker.with_table(digits, Table.from_weak_rows(plain.published_rows))
+}
+
+fn all_ascii() -> Text {
+  List.filled_by(128, code => u8(code)).into_text() else panic("ASCII is UTF-8")
+}
+
+fn spell(alphabet: Str, picks: [u8]) -> Text {
+  picks.map(pick => "{Char(alphabet[Int(pick) % alphabet.size])}").join("")
+}
+
+fn all_bytes() -> List<u8> { List.filled_by(256, byte => u8(byte)) }
+
+fn expect_slips_are_caught(checker: Checker, ticket: [u8], wrong_bytes: [u8]) {
+  for at in 0..ticket.size { expect_slips_are_caught_at(at, checker, ticket, wrong_bytes) }
+}
+
+fn expect_slips_are_caught_at(at: Size, checker: Checker, ticket: [u8], wrong_bytes: [u8]) {
+  expect checker.is_valid(ticket)
+  var typed = copy ticket
+  for wrong in wrong_bytes {
+    typed[at] = wrong
+    expect checker.is_valid(typed) == (wrong == ticket[at])
+  }
+
+  if at > 0 {
+    (typed[at - 1], typed[at]) = (ticket[at], ticket[at - 1])
+    expect checker.is_valid(typed) == (ticket[at - 1] == ticket[at])
+  }
+}
+
+test "the published table gives the published answer" {
+  checker = published()
+  expect checker.check_character("572") == '4'
+  expect checker.issue("572") == "5724"
+  expect checker.is_valid("5724") and not checker.is_valid("5727")
+}
+
+test "every slip is caught in every number of up to three characters" {
+  set_time_limit(120s)
+  alphabet = each("x", "abc", "ACGT", "01234", "3kx9-Pq", "01234567", digits, "0123456789AB")
+  checker = Checker(alphabet)
+  for size in 0..=3 {
+    for code in 0..alphabet.size.pow(size) {
+      picks = List.filled_by(size, at => u8(code / alphabet.size.pow(at) % alphabet.size))
+      expect_slips_are_caught(checker, checker.issue(spell(alphabet, picks)), alphabet)
+    }
+  }
+}
+
+test "a slip is caught anywhere in any number, whatever byte is typed" (picks: List<u8>, at: u16) {
+  checker = each(published(), Checker(digits), Checker("0123456789ABCDEF"))
+  ticket = checker.issue(spell(checker.alphabet, picks))
+  expect_slips_are_caught_at(Int(at) % ticket.size, checker, ticket, all_bytes())
+}
+
+test "the largest alphabet works" {
+  checker = Checker(all_ascii())
+  ticket = checker.issue(all_ascii())
+  expect_slips_are_caught(checker, ticket, all_bytes())
+}
+
+test "checking agrees with a plain fold" (picks: List<u8>, bytes: List<u8>) {
+  checker = Checker(each("abc", "9876543210"))
+  for ticket in [bytes, spell(checker.alphabet, picks).into_bytes()] {
+    expect checker.is_valid(ticket) == plain.is_valid(checker.alphabet, checker.table.rows, ticket)
+  }
+}
+
+test "a table works even if 0·0 isn't 0" {
+  checker = Checker.with_table("abc", Table.from_rows([[1, 2, 0], [0, 1, 2], [2, 0, 1]]))
+  expect checker.issue("") == "c"
+  expect_slips_are_caught(checker, checker.issue("abca"), "abc")
+}
+
+test "an empty ticket, or one with a foreign character, isn't valid" {
+  expect not published().is_valid(each("", " 5724", "5724\n", "57-24", "５724"))
+}
+
+test "a number with a foreign character gets no ticket" {
+  checker = Checker(digits)
+  expect checker.issue("12-3-") fails NotInAlphabet { at: 2 }
+  expect checker.check_character("é1") fails NotInAlphabet { at: 0 }
+}
+
+test "a bad alphabet is refused before any search" {
+  expect Checker("") fails BadAlphabet.empty
+  expect Checker("abcdé") fails BadAlphabet.not_ascii(4)
+  expect Checker("aa") fails BadAlphabet.repeated(1)
+  expect Checker(all_ascii() + "a") fails BadAlphabet.repeated(128)
+  expect Checker.with_table("aba", find_table(3, 0)) fails :repeated(2)
+  expect Checker.with_table("abcd", find_table(3, 0)) fails :wrong_size(4, 3)
+}
+
+test "an alphabet with no table says why" {
+  expect Checker("01") fails NoTable.impossible(2)
+  expect Checker("ABCDEF") fails NoTable.impossible(6)
+  expect Checker(digits, work_limit: 100) fails NoTable.out_of_effort(10, 100)
+}
