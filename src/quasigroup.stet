@@ -7,8 +7,8 @@
 // An alphabet is made of ASCII characters, so no larger table could be used.
 pub const max_size = 128
 
-// The fields can't be written elsewhere, so every Table has been through the test below.
 pub type Table { pub readonly rows: List<List<Int>> }
+  claim is_weakly_anti_symmetric(@rows)
 
 // Why a table was refused. Rows and columns are counted from 0.
 pub type Flaw =
@@ -36,6 +36,9 @@ Flaw is Shown {
 
 // Accepts the rows if they're a totally anti-symmetric quasigroup on the numbers from 0.
 pub fn Table.from_rows(rows: [List<Int>]) -> Table fails Flaw {
+  claim succeeds == is_totally_anti_symmetric(rows)
+  claim if succeeds { result.rows == rows }
+
   accepted = Table.from_weak_rows(rows)
   for x in 0..rows.size {
     for y in 0..x {
@@ -49,6 +52,9 @@ pub fn Table.from_rows(rows: [List<Int>]) -> Table fails Flaw {
 // Like from_rows, but lets x·y equal y·x, as the usual published table for ten digits does. Such a
 // table catches the same slips.
 pub fn Table.from_weak_rows(rows: [List<Int>]) -> Table fails Flaw {
+  claim succeeds == is_weakly_anti_symmetric(rows)
+  claim if succeeds { result.rows == rows }
+
   test_shape(rows)
   test_repeats(rows)
   test_swaps(rows)
@@ -59,6 +65,8 @@ pub fn Table.from_weak_rows(rows: [List<Int>]) -> Table fails Flaw {
 pub fn Table.size(self) -> Size { @rows.size }
 
 fn test_shape(rows: [List<Int>]) fails Flaw {
+  claim succeeds == is_square(rows)
+
   if not 1 <= rows.size <= max_size { fail :bad_size(rows.size) }
   for x in 0..rows.size {
     if rows[x].size != rows.size { fail :not_square(x) }
@@ -69,6 +77,9 @@ fn test_shape(rows: [List<Int>]) fails Flaw {
 }
 
 fn test_repeats(rows: [List<Int>]) fails Flaw {
+  proved require is_square(rows)
+  claim succeeds == has_no_repeats(rows)
+
   for line in 0..rows.size {
     for x in 0..rows.size {
       for y in 0..x {
@@ -80,11 +91,50 @@ fn test_repeats(rows: [List<Int>]) fails Flaw {
 }
 
 fn test_swaps(rows: [List<Int>]) fails Flaw {
+  proved require is_square(rows)
+  claim succeeds == catches_swaps(rows)
+
   for c in 0..rows.size {
     for x in 0..rows.size {
       for y in 0..x {
         if rows[rows[c][x]][y] == rows[rows[c][y]][x] { fail :misses_swap(c, x, y) }
       }
+    }
+  }
+}
+
+// The definitions that the claims use.
+
+pub spec fn is_totally_anti_symmetric(rows: [List<Int>]) -> Bool {
+  is_weakly_anti_symmetric(rows) and every x in 0..rows.size {
+    every y in 0..x { rows[x][y] != rows[y][x] }
+  }
+}
+
+pub spec fn is_weakly_anti_symmetric(rows: [List<Int>]) -> Bool {
+  is_square(rows) and has_no_repeats(rows) and catches_swaps(rows)
+}
+
+spec fn is_square(rows: [List<Int>]) -> Bool {
+  1 <= rows.size <= max_size and every x in 0..rows.size {
+    rows[x].size == rows.size and every y in 0..rows.size { 0 <= rows[x][y] < rows.size }
+  }
+}
+
+spec fn has_no_repeats(rows: [List<Int>]) -> Bool {
+  every line in 0..rows.size {
+    every x in 0..rows.size {
+      every y in 0..x {
+        rows[line][x] != rows[line][y] and rows[x][line] != rows[y][line]
+      }
+    }
+  }
+}
+
+spec fn catches_swaps(rows: [List<Int>]) -> Bool {
+  every c in 0..rows.size {
+    every x in 0..rows.size {
+      every y in 0..x { rows[rows[c][x]][y] != rows[rows[c][y]][x] }
     }
   }
 }

@@ -2,7 +2,7 @@
 
 import ./algebra
 import ./backtrack { Assumption }
-import ./quasigroup { Table, max_size }
+import ./quasigroup { Table, is_totally_anti_symmetric, max_size }
 
 // This many steps take about two seconds. Ten symbols need 50,000, and fourteen need 9 million.
 pub const default_work_limit = 100_000_000
@@ -24,6 +24,14 @@ NoTable is Shown {
 }
 
 pub fn find_table(size: SymbolCount, work_limit: Size) -> Table fails NoTable {
+  claim if succeeds {
+    result.size() == size and is_totally_anti_symmetric(result.rows)
+  }
+
+  claim (fails NoTable.impossible(size)) == (size == 2 or size == 6)
+  claim if fails and size != 2 and size != 6 { fails NoTable.out_of_effort(size, work_limit) }
+  claim if size % 4 != 2 { succeeds }
+
   // Damm proved that every other size has a table. The tests confirm these two by trying them all.
   if size is 2 | 6 { fail :impossible(size) }
 
