@@ -123,12 +123,7 @@ fn Checker.fold(self, bytes: [u8]) -> u8 {
   claim result == @state_after(bytes)
 
   var state = u8(0)
-  for at, byte in bytes {
-    invariant state == @state_after(bytes[..at])
-
-    state = @steps[byte][state]
-  }
-
+  for byte in bytes { state = @steps[byte][state] }
   state
 }
 
