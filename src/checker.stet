@@ -3,7 +3,6 @@
 // A ticket is folded through the table from state 0: each character takes the state s to s·x, where
 // x is the character's position in the alphabet. The ticket is valid if it ends in state 0.
 
-import arrays
 import ./quasigroup { Table, is_totally_anti_symmetric }
 import ./search { NoTable, default_work_limit, find_table }
 
@@ -134,12 +133,21 @@ fn steps_for(alphabet: [u8], table: Table) -> Box<Steps> {
   var steps: Box<Steps> = Box.of([[rejected; 256]; 256])
   for byte in 0..256 {
     x = alphabet.find(u8(byte)) else continue
-    steps[byte] = arrays.filled_by(state => {
-      if state < table.size() { u8(table.rows[state][x]) } else { rejected }
-    })
+    steps[byte] = steps_for_symbol(x, table)
   }
 
   steps
+}
+
+fn steps_for_symbol(x: Size, table: Table) -> [u8; 256] {
+  proved require x < table.size()
+  claim every state in 0..256 {
+    result[state] == if state < table.rows.size { table.rows[state][x] } else { rejected }
+  }
+
+  var next = [rejected; 256]
+  for state, row in table.rows { next[state] = u8(row[x]) }
+  next
 }
 
 fn test_alphabet(alphabet: [u8]) fails BadAlphabet {
