@@ -53,7 +53,10 @@ test "every slip is caught in every number of up to three characters" {
   }
 }
 
-test "a slip is caught anywhere in any number, whatever byte is typed" (picks: List<u8>, at: u16) {
+// Each input is checked 256 times, so it's kept short. test/full_size.stet has a long ticket.
+type ShortPicks = List<u8> where it.size <= 64
+
+test "a slip is caught anywhere in a number, whatever byte is typed" (picks: ShortPicks, at: u16) {
   checker = each(published(), Checker(digits), Checker("0123456789ABCDEF"))
   ticket = checker.issue(spell(checker.alphabet, picks))
   expect_slips_are_caught_at(Int(at) % ticket.size, checker, ticket, all_bytes())
