@@ -105,3 +105,9 @@ test "an alphabet with no table says why" {
   expect Checker("ABCDEF") fails NoTable.impossible(6)
   expect Checker(digits, work_limit: 100) fails NoTable.out_of_effort(10, 100)
 }
+
+test "a refusal's message says what to mend" {
+  expect "{BadAlphabet.repeated(3)}" == "the alphabet's character at byte 3 repeats an earlier one"
+  expect "{BadAlphabet.wrong_size(4, 3)}" == "the alphabet has 4 symbols, but the table is for 3"
+  expect "{NotInAlphabet { at: 2 }}" == "the character at byte 2 isn't in the alphabet"
+}

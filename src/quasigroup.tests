@@ -53,3 +53,9 @@ test "the published table with two rows exchanged is judged as the definitions s
 test "any rows at all are judged as the definitions say" (rows: List<List<Int>>) {
   expect is_accepted(rows) == plain.is_totally_anti_symmetric(rows)
 }
+
+test "a flaw's message says where it is" {
+  expect "{Flaw.bad_size(0)}" == "a table has from 1 to 128 rows, and this one has 0"
+  expect "{Flaw.out_of_range(1, 2)}" == "the entry in row 1, column 2 isn't a row's number"
+  expect "{Flaw.misses_swap(0, 2, 1)}" == "from row 0, the table misses a swap of 2 and 1"
+}
