@@ -16,3 +16,10 @@
    work limit stops, and says that instead.
 6. The same alphabet always gets the same table, so tickets that are already printed stay valid.
 7. Checking a ticket takes one lookup for each character, and allocates nothing.
+
+## Other rules
+- An empty number can be issued. Its ticket is just the check character.
+- A bad alphabet is refused before any search, so "aa" is `repeated` and not `impossible`.
+- Two and six symbols are `impossible` at any work limit, and a table from a formula uses none of it.
+- A size outside 1 to 128 is the caller's mistake in `find_table`. Test one that comes from input with
+  `SymbolCount.of`.
