@@ -1,3 +1,4 @@
+import random
 import ./plain
 
 const digits = "0123456789"
@@ -73,6 +74,58 @@ test "checking agrees with a plain fold" (picks: List<u8>, bytes: List<u8>) {
   for ticket in [bytes, spell(checker.alphabet, picks).into_bytes()] {
     expect checker.is_valid(ticket) == plain.is_valid(checker.alphabet, checker.table.rows, ticket)
   }
+}
+
+// In the table for "abc", 0·0 isn't 0. The last alphabets have the highest and lowest ASCII bytes.
+fn any_checker() -> Checker {
+  match each(0..4) {
+    0 => published()
+    1 => Checker.with_table("abc", Table.from_rows([[1, 2, 0], [0, 1, 2], [2, 0, 1]]))
+    2 => Checker(each(digits, "0123456789X", "0123456789AB"))
+    else => Checker(all_ascii().last_bytes(1) + all_ascii().first_bytes(each(0, 3, 14, 15, 16, 35)))
+  }
+}
+
+fn expect_plain_answers(checker: Checker, bytes: [u8]) {
+  (alphabet, rows) = (checker.alphabet.bytes, checker.table.rows)
+  expect checker.is_valid(bytes) == plain.is_valid(alphabet, rows, bytes)
+
+  if plain.check_character(alphabet, rows, bytes) is some(last) {
+    ticket = concat([bytes, [last]])
+    expect checker.check_character(bytes) == Char(last)
+    expect checker.issue(bytes.utf8_lossy()).bytes == ticket
+    expect checker.is_valid(ticket)
+  } else {
+    at = bytes.find_where(byte => not alphabet.has(byte)) else panic("some byte is foreign")
+    expect checker.check_character(bytes) fails NotInAlphabet { at }
+    expect checker.issue(bytes.utf8_lossy()) fails NotInAlphabet { at }
+  }
+}
+
+test "every length gets the plain answers, with or without a foreign byte at any place" {
+  set_time_limit(120s)
+  checker = any_checker()
+  var rng = random.new(1)
+  for size in 0..=20 {
+    for _ in 0..20 {
+      expect_plain_answers(checker, spell(checker.alphabet, rng.bytes(size)))
+    }
+
+    for at in 0..size {
+      var bytes = spell(checker.alphabet, rng.bytes(size)).into_bytes()
+      for foreign in [u8(0), '/', 128, 255] {
+        bytes[at] = foreign
+        expect_plain_answers(checker, bytes)
+      }
+    }
+  }
+}
+
+test "generated numbers get the plain answers" (picks: ShortPicks, at: u8, typed: u8?) {
+  checker = any_checker()
+  var bytes = spell(checker.alphabet, picks).into_bytes()
+  if typed is some(byte) and at < bytes.size { bytes[at] = byte }
+  expect_plain_answers(checker, bytes)
 }
 
 test "a table works even if 0·0 isn't 0" {

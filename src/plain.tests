@@ -40,3 +40,8 @@ pub fn is_valid(alphabet: [u8], rows: [List<Int>], ticket: [u8]) -> Bool {
 
   ticket.size > 0 and state == 0
 }
+
+// Returns the character that makes the number a valid ticket, if there is one.
+pub fn check_character(alphabet: [u8], rows: [List<Int>], number: [u8]) -> u8? {
+  alphabet[try alphabet.find_where(last => is_valid(alphabet, rows, concat([number, [last]])))]
+}
