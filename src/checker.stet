@@ -1,29 +1,22 @@
 // Issues and checks tickets.
-//
-// A ticket is folded through the table from state 0: each character takes the state s to s·x, where
-// x is the character's position in the alphabet. The ticket is valid if it ends in state 0.
 
+import ./method { is_alphabet, is_table_for, rejected }
 import ./quasigroup { Table, is_totally_anti_symmetric }
 import ./search { NoTable, default_work_limit, find_table }
-
-// The state after a byte that isn't in the alphabet. Nothing leads out of it, so the fold needs no
-// test for such bytes.
-pub const rejected: u8 = 255
-
-// The next state, by byte and then by state. Every u8 is an index, so a lookup needs no bounds
-// check. The byte comes first so that finding its row doesn't have to wait for the last lookup.
-type Steps = [[u8; 256]; 256]
+import ./singles { Singles }
 
 pub type Checker {
   pub readonly alphabet: Text,
   pub readonly table: Table,
-  steps: Box<Steps>,
+  singles: Singles,
   closers: List<u8>,  // For each state, the character that takes it to 0.
 }
-  claim is_alphabet(@alphabet.bytes) and @alphabet.size == @table.rows.size
-  claim follows_table(@steps.value, @alphabet.bytes, @table.rows)
+  claim is_table_for(@alphabet.bytes, @table.rows)
+  claim @singles.follows(@alphabet.bytes, @table.rows)
   claim @closers.size == @alphabet.size
-  claim every state in 0..@closers.size { @steps[@closers[state]][state] == 0 }
+  claim every state in 0..@closers.size {
+    method.step(@alphabet.bytes, @table.rows, state, @closers[state]) == 0
+  }
 
 // `at` counts bytes from 0.
 pub type BadAlphabet =
@@ -75,9 +68,9 @@ pub fn Checker.with_table(alphabet: Str, take table: Table) -> Checker fails Bad
   test_alphabet(alphabet)
   if alphabet.size != table.size() { fail :wrong_size(alphabet.size, table.size()) }
 
-  steps = steps_for(alphabet, table)
+  singles = Singles(alphabet, table)
   closers = table.rows.map(row => alphabet[row.find(0) else panic("every row has a 0")])
-  Checker { alphabet, table, steps, closers }
+  Checker { alphabet, table, singles, closers }
 }
 
 // Whether a ticket ends in the right check character. It's false for an empty ticket, and for one
@@ -119,35 +112,9 @@ pub fn Checker.issue(self, number: Str) -> Text fails NotInAlphabet {
 }
 
 fn Checker.fold(self, bytes: [u8]) -> u8 {
-  claim result == @state_after(bytes)
+  tested claim result == @state_after(bytes)
 
-  var state = u8(0)
-  for byte in bytes { state = @steps[byte][state] }
-  state
-}
-
-fn steps_for(alphabet: [u8], table: Table) -> Box<Steps> {
-  proved require alphabet.size == table.size()
-  claim follows_table(result.value, alphabet, table.rows)
-
-  var steps: Box<Steps> = Box.of([[rejected; 256]; 256])
-  for byte in 0..256 {
-    x = alphabet.find(u8(byte)) else continue
-    steps[byte] = steps_for_symbol(x, table)
-  }
-
-  steps
-}
-
-fn steps_for_symbol(x: Size, table: Table) -> [u8; 256] {
-  proved require x < table.size()
-  claim every state in 0..256 {
-    result[state] == if state < table.rows.size { table.rows[state][x] } else { rejected }
-  }
-
-  var next = [rejected; 256]
-  for state, row in table.rows { next[state] = u8(row[x]) }
-  next
+  @singles.fold(bytes)
 }
 
 fn test_alphabet(alphabet: [u8]) fails BadAlphabet {
@@ -162,31 +129,10 @@ fn test_alphabet(alphabet: [u8]) fails BadAlphabet {
 
 // The definitions that the claims use.
 
-spec fn is_alphabet(characters: [u8]) -> Bool {
-  characters.size > 0 and every x in 0..characters.size {
-    characters[x] <= 127 and every y in 0..x { characters[x] != characters[y] }
-  }
+pub spec fn Checker.state_after(self, bytes: [u8]) -> Int {
+  method.state_after(@alphabet.bytes, @table.rows, bytes)
 }
 
-spec fn follows_table(steps: Steps, alphabet: [u8], rows: [List<Int>]) -> Bool {
-  every byte in 0..256 {
-    every state in 0..256 {
-      steps[byte][state]
-        == if state < rows.size and alphabet.find(u8(byte)) is some(x) {
-          rows[state][x]
-        } else {
-          rejected
-        }
-    }
-  }
+pub spec fn Checker.step(self, state: Int, byte: u8) -> Int {
+  method.step(@alphabet.bytes, @table.rows, state, byte)
 }
-
-pub spec fn Checker.state_after(self, bytes: [u8]) -> u8 {
-  claim result < @alphabet.size or result == rejected
-  claim (result != rejected) == every byte in bytes { @alphabet.bytes.has(byte) }
-
-  last = bytes.last() else return 0
-  @step(@state_after(bytes[..bytes.size - 1]), last)
-}
-
-pub spec fn Checker.step(self, state: u8, byte: u8) -> u8 { @steps[byte][state] }
