@@ -1,18 +1,20 @@
 // Issues and checks tickets.
 
 import ./method { is_alphabet, is_table_for, rejected }
+import ./pairs { Pairs }
 import ./quasigroup { Table, is_totally_anti_symmetric }
 import ./search { NoTable, default_work_limit, find_table }
 import ./singles { Singles }
 
+type Folder = pairs(Box<Pairs>) | singles(Singles)
+
 pub type Checker {
   pub readonly alphabet: Text,
   pub readonly table: Table,
-  singles: Singles,
+  folder: Folder,
   closers: List<u8>,  // For each state, the character that takes it to 0.
 }
   claim is_table_for(@alphabet.bytes, @table.rows)
-  claim @singles.follows(@alphabet.bytes, @table.rows)
   claim @closers.size == @alphabet.size
   claim every state in 0..@closers.size {
     method.step(@alphabet.bytes, @table.rows, state, @closers[state]) == 0
@@ -68,9 +70,14 @@ pub fn Checker.with_table(alphabet: Str, take table: Table) -> Checker fails Bad
   test_alphabet(alphabet)
   if alphabet.size != table.size() { fail :wrong_size(alphabet.size, table.size()) }
 
-  singles = Singles(alphabet, table)
+  folder: Folder = if alphabet.size <= pairs.max_symbols {
+    :pairs(pairs.boxed(alphabet, table))
+  } else {
+    :singles(Singles(alphabet, table))
+  }
+
   closers = table.rows.map(row => alphabet[row.find(0) else panic("every row has a 0")])
-  Checker { alphabet, table, singles, closers }
+  Checker { alphabet, table, folder, closers }
 }
 
 // Whether a ticket ends in the right check character. It's false for an empty ticket, and for one
@@ -114,7 +121,10 @@ pub fn Checker.issue(self, number: Str) -> Text fails NotInAlphabet {
 fn Checker.fold(self, bytes: [u8]) -> u8 {
   tested claim result == @state_after(bytes)
 
-  @singles.fold(bytes)
+  match @folder {
+    :pairs(steps) => steps.fold(bytes)
+    :singles(steps) => steps.fold(bytes)
+  }
 }
 
 fn test_alphabet(alphabet: [u8]) fails BadAlphabet {
