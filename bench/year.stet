@@ -28,7 +28,7 @@ fn any_number(alphabet: Str, load: Load, edit rng: random.Rng) -> Text {
 }
 
 // Changes a character or swaps two neighbours, which now and then leaves the ticket as it was.
-fn mistyped(ticket: Str, alphabet: Str, edit rng: random.Rng) -> Text {
+fn mistype(edit ticket: Text, alphabet: Str, edit rng: random.Rng) {
   var typed = copy ticket.bytes
   at = rng.below(typed.size)
   if at > 0 and rng.chance(0.5) {
@@ -37,7 +37,8 @@ fn mistyped(ticket: Str, alphabet: Str, edit rng: random.Rng) -> Text {
     typed[at] = any_character(alphabet, edit rng)
   }
 
-  typed.into_text() else panic("an alphabet is ASCII")
+  ticket.clear()
+  ticket.add(typed.utf8() else panic("an alphabet is ASCII"))
 }
 
 fn run_round(alphabet: Str, numbers: [Text], edit rng: random.Rng, edit totals: Totals) {
@@ -50,7 +51,7 @@ fn run_round(alphabet: Str, numbers: [Text], edit rng: random.Rng, edit totals: 
 
   for _ in 0..tickets.size / tickets_per_slip {
     at = rng.below(tickets.size)
-    tickets[at] = mistyped(tickets[at], alphabet, edit rng)
+    mistype(edit tickets[at], alphabet, edit rng)
   }
 
   typed = Clock.monotonic()
