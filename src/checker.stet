@@ -1,5 +1,6 @@
 // Issues and checks tickets.
 
+import hint
 import ./method { is_alphabet, is_table_for, rejected }
 import ./pairs { Pairs }
 import ./quasigroup { Table, is_totally_anti_symmetric }
@@ -83,10 +84,11 @@ pub fn Checker.with_table(alphabet: Str, take table: Table) -> Checker fails Bad
 // Whether a ticket ends in the right check character. It's false for an empty ticket, and for one
 // with anything that isn't in the alphabet. It takes text or bytes.
 pub fn Checker.is_valid(self, ticket: [u8]) -> Bool {
-  claim result == (ticket.size > 0 and @state_after(ticket) == 0)
+  tested claim result == (ticket.size > 0 and @state_after(ticket) == 0)
   claim never allocates
   claim never panics
 
+  if @folder is :pairs(steps) and 6 <= ticket.size <= 12 { return steps.ends_meet(ticket) }
   @fold(ticket) == 0 and not ticket.is_empty()
 }
 
@@ -99,7 +101,12 @@ pub fn Checker.check_character(self, number: [u8]) -> Char fails NotInAlphabet {
 
   claim never allocates
 
-  state = @fold(number)
+  state = if @folder is :pairs(steps) and 4 <= number.size <= 12 {
+    steps.fold_short(number)
+  } else {
+    @fold(number)
+  }
+
   if state == rejected {
     at = number.find_where(byte => not @alphabet.bytes.has(byte))
     fail NotInAlphabet { at: at else panic("only a byte outside the alphabet is rejected") }
@@ -121,6 +128,7 @@ pub fn Checker.issue(self, number: Str) -> Text fails NotInAlphabet {
 fn Checker.fold(self, bytes: [u8]) -> u8 {
   tested claim result == @state_after(bytes)
 
+  hint.no_inline()  // A copy of these loops in the caller's own loop would take its registers.
   match @folder {
     :pairs(steps) => steps.fold(bytes)
     :singles(steps) => steps.fold(bytes)

@@ -4,19 +4,23 @@
 // wrong guess of where it will end. So the usual lengths have no loop. They're read as pieces of a
 // fixed size that overlap, and the table is told how many characters of each piece are new.
 
-import hint
 import ./method { is_table_for }
 import ./quasigroup { Table }
 
 pub const max_symbols = 16
 
-// Here the states and symbols go from 0 to 15, and then come these two.
-const foreign = 16
-const rejected = 16
+// The symbol for every byte that isn't in the alphabet.
+const foreign = max_symbols
 
-// A cursor is 8 times a state, plus how many more characters to fold. Any after those are skipped.
+// The states after a foreign byte, going forward and backward. They differ so that they never meet.
+const rejected = max_symbols
+const dead_end = max_symbols + 1
+
+// A cursor is 8 times a state, plus a mode. A mode from 0 to 6 is how many more characters to fold,
+// and any after those are skipped. Mode 7 goes back over a pair, to the state that came before it.
 const stride = 8
-const row_size = (rejected + 1) * stride
+const backward = 7
+const row_size = (dead_end + 1) * stride
 type Cursor = u8 where it < row_size
 
 // There's a row for each pair of symbols.
@@ -34,7 +38,7 @@ pub fn boxed(alphabet: [u8], table: Table) -> Box<Pairs> {
 
   var pairs = Box.of(Pairs {
     row_starts: [row_start(foreign, foreign); 1 << 16],
-    cursors: [rejected * stride; row_count * row_size + stride],
+    cursors: [dead_end * stride; row_count * row_size + stride],
   })
 
   pairs.fill_row_starts(alphabet)
@@ -45,46 +49,57 @@ pub fn boxed(alphabet: [u8], table: Table) -> Box<Pairs> {
   pairs
 }
 
-// Returns the state after the bytes, or method.rejected.
-pub inline fn Pairs.fold(self, bytes: [u8]) -> u8 {
-  cursor = if 4 <= bytes.size <= 12 { @fold_three_words(bytes) } else { @fold_any(bytes) }
-  if cursor < rejected * stride { cursor / stride } else { method.rejected }
+// Whether the bytes fold to state 0. It goes back from there over the last six, and forward from
+// the start over the others, so that neither half has to wait for the other's lookups.
+pub inline fn Pairs.ends_meet(self, bytes: [u8]) -> Bool {
+  require 6 <= bytes.size <= 12
+
+  last_word = bytes.load_le32(bytes.size - 4)
+  var back = @next(0, u16(last_word >> 16), backward)
+  back = @next(back, u16.wrap(last_word), backward)
+  back = @next(back, bytes.load_le16(bytes.size - 6), backward)
+
+  front = @fold_word(0, bytes.load_le32(0), bytes.size - 6)
+  @next(front, bytes.load_le16(4), 0) == back
 }
 
-inline fn Pairs.fold_three_words(self, bytes: [u8]) -> Cursor {
+pub inline fn Pairs.fold_short(self, bytes: [u8]) -> u8 {
   require 4 <= bytes.size <= 12
 
   last = bytes.size - 4
   middle = last / 2
   var cursor = @fold_word(0, bytes.load_le32(0), middle)
   cursor = @fold_word(cursor, bytes.load_le32(middle), last - middle)
-  @fold_word(cursor, bytes.load_le32(last), 4)
+  state_of(@fold_word(cursor, bytes.load_le32(last), 4))
 }
 
-fn Pairs.fold_any(self, bytes: [u8]) -> Cursor {
-  hint.no_inline()
-
+pub fn Pairs.fold(self, bytes: [u8]) -> u8 {
   var cursor: Cursor = 0, at: Size = 0
   while at + 2 <= bytes.size {
     cursor = @next(cursor, bytes.load_le16(at), 2)
     at += 2
   }
 
-  if at < bytes.size { @next(cursor, bytes[at], 1) } else { cursor }
+  if at < bytes.size { cursor = @next(cursor, bytes[at], 1) }
+  state_of(cursor)
 }
 
 // Folds the first `count` of a word's four bytes.
 inline fn Pairs.fold_word(self, cursor: Cursor, word: u32, count: Int) -> Cursor {
-  require 0 <= count < stride
+  require 0 <= count < backward
 
   @next(@next(cursor, u16.wrap(word), count), u16(word >> 16), 0)
 }
 
-// Adds `more` to the characters that the cursor has still to fold, and moves it over a pair.
+// Adds `more` to a cursor's mode, and moves it over a pair.
 inline fn Pairs.next(self, cursor: Cursor, pair: u16, more: Int) -> Cursor {
   require 0 <= more < stride
 
   @cursors[Int(@row_starts[pair]) + more + cursor]
+}
+
+fn state_of(cursor: Cursor) -> u8 {
+  if cursor < rejected * stride { cursor / stride } else { method.rejected }
 }
 
 fn row_start(x: Int, y: Int) -> RowStart {
@@ -113,7 +128,10 @@ fn Pairs.fill_row(edit self, table: Table, x: Int, y: Int) {
     at = row_start(x, y) + state * stride
     @cursors[at] = u8(state * stride)
     @cursors[at + 1] = u8(after_one * stride)
-    for count in 2..stride { @cursors[at + count] = u8(after_two * stride + count - 2) }
+    for count in 2..backward { @cursors[at + count] = u8(after_two * stride + count - 2) }
+    if after_two != rejected {
+      @cursors[row_start(x, y) + after_two * stride + backward] = u8(state * stride)
+    }
   }
 }
 
