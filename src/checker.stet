@@ -122,7 +122,29 @@ pub fn Checker.issue(self, number: Str) -> Text fails NotInAlphabet {
     @is_valid(result) and result.bytes[..result.size - 1] == number.bytes
   }
 
-  "{number}{@check_character(number)}"
+  last = Ascii(Int(@check_character(number)))
+  if 4 <= number.size <= 12 { return join_short(number, last) }
+
+  var ticket = ""
+  ticket.reserve(number.size + 1)
+  ticket.add(number)
+  ticket.push(last)
+  ticket
+}
+
+// Copies the number as three words that overlap, so that no branch depends on its length.
+inline fn join_short(number: [u8], last: Ascii) -> Text {
+  require 4 <= number.size <= 12
+
+  var ticket = List.filled(16, Ascii(0))
+  for start in [0, (number.size - 4) / 2, number.size - 4] {
+    // The bytes are ASCII already. The mask only tells the compiler so, which saves testing them.
+    for k in 0..4 { ticket[start + k] = number[start + k] & 127 }
+  }
+
+  ticket[number.size] = last
+  ticket.truncate(number.size + 1)
+  Text.of(ticket)
 }
 
 fn Checker.fold(self, bytes: [u8]) -> u8 {
