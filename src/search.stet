@@ -39,7 +39,20 @@ pub fn find_table(size: SymbolCount, work_limit: Size) -> Table fails NoTable {
   Table.from_rows(rows) catch flaw { panic("the search made a bad table: {flaw}") }
 }
 
+// Ten symbols are the usual alphabet, so their search is run once, as the program is built.
+const for_ten = search_for_ten()
+
+data Found { rows: List<List<Int>>, work_needed: Size }
+
+fn search_for_ten() -> Found {
+  var work_left: Size = default_work_limit
+  :found(rows) = backtrack.run(10, :rotation, edit work_left) else panic("ten symbols have a table")
+  Found { rows, work_needed: default_work_limit - work_left }
+}
+
 fn backtrack_for(size: SymbolCount, work_limit: Size) -> List<List<Int>> fails NoTable {
+  if size == 10 and work_limit >= for_ten.work_needed { return for_ten.rows }
+
   var work_left = work_limit
   for assumption in [Assumption.rotation, :nothing] {
     match backtrack.run(size, assumption, edit work_left) {

@@ -27,6 +27,15 @@ test "the limit doesn't change which table is found" {
   expect find_table(10, 50_000).rows == find_table(10, default_work_limit).rows
 }
 
+test "the search for ten symbols needs the same work as if it ran at each call" {
+  var work_left: Size = default_work_limit
+  expect backtrack.run(10, :rotation, edit work_left) is :found(rows)
+    and find_table(10, default_work_limit - work_left).rows == rows
+
+  too_little = default_work_limit - work_left - 1
+  expect find_table(10, too_little) fails NoTable.out_of_effort(10, too_little)
+}
+
 test "the two failures read differently" {
   expect "{NoTable.impossible(6)}" == "no table exists for 6 symbols, so add or remove one"
   expect "{NoTable.out_of_effort(18, 5)}"
