@@ -29,10 +29,10 @@ pub proof fn a_swap_is_caught(checker: Checker, ticket: [u8], typed: [u8], at: S
 }
 
 // Two folds in such states can't both be valid.
-spec fn are_apart(s: Int, t: Int) -> Bool { s != t or s == rejected }
+spec fn are_apart(s: u8, t: u8) -> Bool { s != t or s == rejected }
 
 // The table is weakly totally anti-symmetric.
-proof fn a_swap_parts_states(checker: Checker, state: Int, a: u8, b: u8) {
+proof fn a_swap_parts_states(checker: Checker, state: u8, a: u8, b: u8) {
   require a != b
 
   claim are_apart(checker.step(checker.step(state, a), b), checker.step(checker.step(state, b), a))

@@ -1,13 +1,13 @@
 // Issues and checks tickets.
 
 import hint
-import ./method { is_alphabet, is_table_for, rejected }
+import ./method { Method, is_alphabet, rejected }
 import ./pairs { Pairs }
 import ./quasigroup { Table, is_totally_anti_symmetric }
 import ./search { NoTable, default_work_limit, find_table }
 import ./singles { Singles }
 
-type Folder = pairs(Box<Pairs>) | singles(Singles)
+type Folder = pairs(Pairs) | singles(Singles)
 
 pub type Checker {
   pub readonly alphabet: Text,
@@ -15,11 +15,10 @@ pub type Checker {
   folder: Folder,
   closers: List<u8>,  // For each state, the character that takes it to 0.
 }
-  claim is_table_for(@alphabet.bytes, @table.rows)
+  claim Method { alphabet: @alphabet.bytes, rows: @table.rows }.is_sound()
+  claim identical(@folder.method(), Method { alphabet: @alphabet.bytes, rows: @table.rows })
   claim @closers.size == @alphabet.size
-  claim every state in 0..@closers.size {
-    method.step(@alphabet.bytes, @table.rows, state, @closers[state]) == 0
-  }
+  claim every state in 0..@closers.size { @folder.method().step(state, @closers[state]) == 0 }
 
 // `at` counts bytes from 0.
 pub type BadAlphabet =
@@ -72,7 +71,7 @@ pub fn Checker.with_table(alphabet: Str, take table: Table) -> Checker fails Bad
   if alphabet.size != table.size() { fail :wrong_size(alphabet.size, table.size()) }
 
   folder: Folder = if alphabet.size <= pairs.max_symbols {
-    :pairs(pairs.boxed(alphabet, table))
+    :pairs(Pairs(alphabet, table))
   } else {
     :singles(Singles(alphabet, table))
   }
@@ -84,7 +83,7 @@ pub fn Checker.with_table(alphabet: Str, take table: Table) -> Checker fails Bad
 // Whether a ticket ends in the right check character. It's false for an empty ticket, and for one
 // with anything that isn't in the alphabet. It takes text or bytes.
 pub fn Checker.is_valid(self, ticket: [u8]) -> Bool {
-  tested claim result == (ticket.size > 0 and @state_after(ticket) == 0)
+  claim result == (ticket.size > 0 and @state_after(ticket) == 0)
   claim never allocates
   claim never panics
 
@@ -135,6 +134,8 @@ pub fn Checker.issue(self, number: Str) -> Text fails NotInAlphabet {
 // Copies the number as three words that overlap, so that no branch depends on its length.
 inline fn join_short(number: [u8], last: Ascii) -> Text {
   require 4 <= number.size <= 12
+  proved require every byte in number { byte <= 127 }
+  claim result.bytes == number + [last]
 
   var ticket = List.filled(16, Ascii(0))
   for start in [0, (number.size - 4) / 2, number.size - 4] {
@@ -148,7 +149,7 @@ inline fn join_short(number: [u8], last: Ascii) -> Text {
 }
 
 fn Checker.fold(self, bytes: [u8]) -> u8 {
-  tested claim result == @state_after(bytes)
+  claim result == @state_after(bytes)
 
   hint.no_inline()  // A copy of these loops in the caller's own loop would take its registers.
   match @folder {
@@ -169,10 +170,22 @@ fn test_alphabet(alphabet: [u8]) fails BadAlphabet {
 
 // The definitions that the claims use.
 
-pub spec fn Checker.state_after(self, bytes: [u8]) -> Int {
-  method.state_after(@alphabet.bytes, @table.rows, bytes)
+// The definitions that the claims use.
+
+spec fn Folder.method(self) -> Method {
+  match self {
+    :pairs(steps) => steps.method
+    :singles(steps) => steps.method
+  }
 }
 
-pub spec fn Checker.step(self, state: Int, byte: u8) -> Int {
-  method.step(@alphabet.bytes, @table.rows, state, byte)
+spec fn Checker.method(self) -> Method { Method { alphabet: @alphabet.bytes, rows: @table.rows } }
+
+pub spec fn Checker.state_after(self, bytes: [u8]) -> u8 {
+  claim result < @alphabet.size or result == rejected
+  claim (result != rejected) == every byte in bytes { @alphabet.bytes.has(byte) }
+
+  u8(@method().state_after(bytes))
 }
+
+pub spec fn Checker.step(self, state: u8, byte: u8) -> u8 { u8(@method().step(state, byte)) }

@@ -1,4 +1,4 @@
-// What Damm's method does, for claims to use. None of this is compiled into a program.
+// What Damm's method does, for claims to use.
 //
 // A ticket is folded through the table from state 0: each character takes the state s to s·x, where
 // x is the character's position in the alphabet. The ticket is valid if it ends in state 0.
@@ -15,21 +15,27 @@ pub spec fn is_alphabet(characters: [u8]) -> Bool {
   }
 }
 
-pub spec fn is_table_for(alphabet: [u8], rows: [List<Int>]) -> Bool {
-  is_alphabet(alphabet) and alphabet.size == rows.size and is_weakly_anti_symmetric(rows)
+pub spec data Method { alphabet: [u8], rows: [List<Int>] }
+
+pub spec fn Method.is_sound(self) -> Bool {
+  is_alphabet(@alphabet) and @alphabet.size == @rows.size and is_weakly_anti_symmetric(@rows)
 }
 
-pub spec fn step(alphabet: [u8], rows: [List<Int>], state: Int, byte: u8) -> Int {
-  require is_table_for(alphabet, rows)
+pub spec fn Method.step(self, state: Int, byte: u8) -> Int {
+  require @is_sound()
 
-  if 0 <= state < rows.size and alphabet.find(byte) is some(x) { rows[state][x] } else { rejected }
+  if 0 <= state < @rows.size and @alphabet.find(byte) is some(x) {
+    @rows[state][x]
+  } else {
+    rejected
+  }
 }
 
-pub spec fn state_after(alphabet: [u8], rows: [List<Int>], bytes: [u8]) -> Int {
-  require is_table_for(alphabet, rows)
-  claim 0 <= result < alphabet.size or result == rejected
-  claim (result != rejected) == every byte in bytes { alphabet.has(byte) }
+pub spec fn Method.state_after(self, bytes: [u8]) -> Int {
+  require @is_sound()
+  claim 0 <= result < @alphabet.size or result == rejected
+  claim (result != rejected) == every byte in bytes { @alphabet.has(byte) }
 
   last = bytes.last() else return 0
-  step(alphabet, rows, state_after(alphabet, rows, bytes[..bytes.size - 1]), last)
+  @step(@state_after(bytes[..bytes.size - 1]), last)
 }

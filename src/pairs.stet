@@ -4,7 +4,9 @@
 // wrong guess of where it will end. So the usual lengths have no loop. They're read as pieces of a
 // fixed size that overlap, and the table is told how many characters of each piece are new.
 
-import ./method { is_table_for }
+part proofs/pairs
+
+import ./method { Method }
 import ./quasigroup { Table }
 
 pub const max_symbols = 16
@@ -28,74 +30,103 @@ const row_count = (foreign + 1) * (foreign + 1)
 type RowStart = u16 where it <= (row_count - 1) * row_size
 
 // The types make every index fit, so a lookup needs no bounds check.
-pub type Pairs {
+type Tables {
   row_starts: [RowStart; 1 << 16],                   // By a pair of bytes, with the first one low.
   cursors: [Cursor; row_count * row_size + stride],  // The next one, by row and then by cursor.
 }
 
-pub fn boxed(alphabet: [u8], table: Table) -> Box<Pairs> {
-  proved require is_table_for(alphabet, table.rows), alphabet.size <= max_symbols
+pub type Pairs { tables: Box<Tables>, pub readonly method: ProofOnly<Method> }
+  claim @method.is_sound() and @method.alphabet.size <= max_symbols
+  claim are_row_starts(@tables.row_starts, @method.alphabet, 256)
+  claim are_rows(@tables.cursors, @method.rows, row_count)
 
-  var pairs = Box.of(Pairs {
+pub fn Pairs.new(alphabet: [u8], table: Table) -> Pairs {
+  spec method = Method { alphabet, rows: table.rows }
+
+  proved require method.is_sound(), alphabet.size <= max_symbols
+  claim identical(result.method, method)
+
+  var tables = Box.of(Tables {
     row_starts: [row_start(foreign, foreign); 1 << 16],
-    cursors: [dead_end * stride; row_count * row_size + stride],
+    cursors: [0; row_count * row_size + stride],
   })
 
-  pairs.fill_row_starts(alphabet)
-  for x in 0..=foreign {
-    for y in 0..=foreign { pairs.fill_row(table, x, y) }
-  }
-
-  pairs
+  fill_row_starts(edit tables.row_starts, alphabet)
+  fill_rows(edit tables.cursors, table)
+  Pairs { tables, method: proof_only(method) }
 }
 
 // Whether the bytes fold to state 0. It goes back from there over the last six, and forward from
 // the start over the others, so that neither half has to wait for the other's lookups.
 pub inline fn Pairs.ends_meet(self, bytes: [u8]) -> Bool {
   require 6 <= bytes.size <= 12
+  claim result == (@method.state_after(bytes) == 0)
 
   last_word = bytes.load_le32(bytes.size - 4)
   var back = @next(0, u16(last_word >> 16), backward)
+  proof word_has_pairs(bytes, bytes.size - 4)
+  proof steps_back(self, bytes, bytes.size - 2, 0)
+  proof steps_back(self, bytes, bytes.size - 4, back)
   back = @next(back, u16.wrap(last_word), backward)
+  proof steps_back(self, bytes, bytes.size - 6, back)
   back = @next(back, bytes.load_le16(bytes.size - 6), backward)
 
-  front = @fold_word(0, bytes.load_le32(0), bytes.size - 6)
+  front = @fold_word(0, bytes, 0, bytes.size - 6)
+  proof steps_forward(self, bytes, 4, bytes.size - 6, front, 0)
   @next(front, bytes.load_le16(4), 0) == back
 }
 
 pub inline fn Pairs.fold_short(self, bytes: [u8]) -> u8 {
   require 4 <= bytes.size <= 12
+  claim result == @method.state_after(bytes)
 
   last = bytes.size - 4
   middle = last / 2
-  var cursor = @fold_word(0, bytes.load_le32(0), middle)
-  cursor = @fold_word(cursor, bytes.load_le32(middle), last - middle)
-  state_of(@fold_word(cursor, bytes.load_le32(last), 4))
+  var cursor = @fold_word(0, bytes, 0, middle)
+  cursor = @fold_word(cursor, bytes, middle, last - middle)
+  state_of(@fold_word(cursor, bytes, last, 4))
 }
 
 pub fn Pairs.fold(self, bytes: [u8]) -> u8 {
+  claim result == @method.state_after(bytes)
+
   var cursor: Cursor = 0, at: Size = 0
   while at + 2 <= bytes.size {
+    invariant at <= bytes.size and cursor == @cursor_at(bytes, at, at)
+
+    proof steps_forward(self, bytes, at, at + 2, cursor, 2)
     cursor = @next(cursor, bytes.load_le16(at), 2)
     at += 2
   }
 
-  if at < bytes.size { cursor = @next(cursor, bytes[at], 1) }
+  if at < bytes.size {
+    proof one_more_byte(@method, bytes, at)
+    proof next_folds(self, @method.state_after(bytes[..at]), cursor, bytes[at], 0, 1)
+    cursor = @next(cursor, bytes[at], 1)
+  }
+
   state_of(cursor)
 }
 
-// Folds the first `count` of a word's four bytes.
-inline fn Pairs.fold_word(self, cursor: Cursor, word: u32, count: Int) -> Cursor {
-  require 0 <= count < backward
+// Moves over the four bytes at `at`, and folds the first `count` of them.
+inline fn Pairs.fold_word(self, cursor: Cursor, bytes: [u8], at: Size, count: Int) -> Cursor {
+  require at + 4 <= bytes.size, 0 <= count < backward
+  proved require at + count <= bytes.size, cursor == @cursor_at(bytes, at, at)
+  claim result == @cursor_at(bytes, at + 4, at + count)
 
-  @next(@next(cursor, u16.wrap(word), count), u16(word >> 16), 0)
+  word = bytes.load_le32(at)
+  halfway = @next(cursor, u16.wrap(word), count)
+  proof word_has_pairs(bytes, at)
+  proof steps_forward(self, bytes, at, at + count, cursor, count)
+  proof steps_forward(self, bytes, at + 2, at + count, halfway, 0)
+  @next(halfway, u16(word >> 16), 0)
 }
 
 // Adds `more` to a cursor's mode, and moves it over a pair.
 inline fn Pairs.next(self, cursor: Cursor, pair: u16, more: Int) -> Cursor {
   require 0 <= more < stride
 
-  @cursors[Int(@row_starts[pair]) + more + cursor]
+  @tables.cursors[Int(@tables.row_starts[pair]) + more + cursor]
 }
 
 fn state_of(cursor: Cursor) -> u8 {
@@ -108,33 +139,64 @@ fn row_start(x: Int, y: Int) -> RowStart {
   u16((y * (foreign + 1) + x) * row_size)
 }
 
-fn Pairs.fill_row_starts(edit self, alphabet: [u8]) {
-  require alphabet.size <= max_symbols
+fn fill_row_starts(edit row_starts: [RowStart], alphabet: [u8]) {
+  proved require row_starts.size == 1 << 16,
+    method.is_alphabet(alphabet),
+    alphabet.size <= max_symbols
+  proved require every start in row_starts { start == row_start(foreign, foreign) }
+  claim are_row_starts(row_starts, alphabet, 256)
 
   for second in 0..256 {
+    invariant are_row_starts(row_starts, alphabet, second)
+    invariant every pair in second * 256..1 << 16 {
+      row_starts[pair] == row_start(foreign, foreign)
+    }
+
     y = alphabet.find(u8(second)) else foreign
     if y != foreign {
-      @row_starts[second * 256..][..256].fill(row_start(foreign, y))
+      row_starts[second * 256..][..256].fill(row_start(foreign, y))
     }
 
-    for x, first in alphabet { @row_starts[second * 256 + first] = row_start(x, y) }
+    for x, first in alphabet { row_starts[second * 256 + first] = row_start(x, y) }
   }
 }
 
-fn Pairs.fill_row(edit self, table: Table, x: Int, y: Int) {
-  for state in 0..=rejected {
+fn fill_rows(edit cursors: [Cursor], table: Table) {
+  proved require cursors.size >= row_count * row_size, table.size() <= max_symbols
+  claim are_rows(cursors, table.rows, row_count)
+
+  for row in 0..row_count {
+    invariant are_rows(cursors, table.rows, row)
+
+    next = row_for(table, row % (foreign + 1), row / (foreign + 1))
+    cursors[row * row_size..(row + 1) * row_size].copy_from(next)
+  }
+}
+
+fn row_for(table: Table, x: Size, y: Size) -> [Cursor; row_size] {
+  proved require table.size() <= max_symbols
+  claim every cursor in 0..row_size { result[cursor] == entry(table.rows, x, y, cursor) }
+
+  var row = [Cursor(dead_end * stride); row_size]
+  for state in 0..rejected + 1 {
+    invariant every cursor in 0..row_size {
+      row[cursor] == entry_so_far(table.rows, x, y, cursor, state)
+    }
+
     after_one = product(table, state, x)
     after_two = product(table, after_one, y)
-    at = row_start(x, y) + state * stride
-    @cursors[at] = u8(state * stride)
-    @cursors[at + 1] = u8(after_one * stride)
-    for count in 2..backward { @cursors[at + count] = u8(after_two * stride + count - 2) }
-    if after_two != rejected {
-      @cursors[row_start(x, y) + after_two * stride + backward] = u8(state * stride)
-    }
+    at = state * stride
+    row[at] = u8(at)
+    row[at + 1] = u8(after_one * stride)
+    for count in 2..backward { row[at + count] = u8(after_two * stride + count - 2) }
+    if after_two != rejected { row[after_two * stride + backward] = u8(at) }
   }
+
+  row
 }
 
-fn product(table: Table, state: Int, x: Int) -> Int {
+fn product(table: Table, state: Size, x: Size) -> Size {
+  claim result == times(table.rows, state, x)
+
   if state < table.size() and x < table.size() { table.rows[state][x] } else { rejected }
 }

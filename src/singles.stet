@@ -1,15 +1,23 @@
 // Folds a ticket one character at a time, which works for any alphabet.
 
-import ./method { is_table_for, rejected, step }
+import ./method { Method, rejected }
 import ./quasigroup { Table }
 
 // The next state, by byte and then by state. Every u8 is an index, so a lookup needs no bounds
 // check. The byte comes first so that finding its row doesn't have to wait for the last lookup.
-pub type Singles { steps: Box<[[u8; 256]; 256]> }
+type Steps = [[u8; 256]; 256]
+
+pub type Singles { steps: Box<Steps>, pub readonly method: ProofOnly<Method> }
+  claim @method.is_sound()
+  claim every byte in 0..256 {
+    every state in 0..256 { @steps[byte][state] == @method.step(state, u8(byte)) }
+  }
 
 pub fn Singles.new(alphabet: [u8], table: Table) -> Singles {
-  proved require is_table_for(alphabet, table.rows)
-  claim result.follows(alphabet, table.rows)
+  spec method = Method { alphabet, rows: table.rows }
+
+  proved require method.is_sound()
+  claim identical(result.method, method)
 
   var steps = Box.of([[rejected; 256]; 256])
   for byte in 0..256 {
@@ -17,10 +25,12 @@ pub fn Singles.new(alphabet: [u8], table: Table) -> Singles {
     steps[byte] = steps_for_symbol(x, table)
   }
 
-  Singles { steps }
+  Singles { steps, method: proof_only(method) }
 }
 
 pub fn Singles.fold(self, bytes: [u8]) -> u8 {
+  claim result == @method.state_after(bytes)
+
   var state = u8(0)
   for byte in bytes { state = @steps[byte][state] }
   state
@@ -35,12 +45,4 @@ fn steps_for_symbol(x: Size, table: Table) -> [u8; 256] {
   var next = [rejected; 256]
   for state, row in table.rows { next[state] = u8(row[x]) }
   next
-}
-
-pub spec fn Singles.follows(self, alphabet: [u8], rows: [List<Int>]) -> Bool {
-  require is_table_for(alphabet, rows)
-
-  every byte in 0..256 {
-    every state in 0..256 { @steps[byte][state] == step(alphabet, rows, state, u8(byte)) }
-  }
 }
