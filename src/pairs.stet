@@ -64,7 +64,6 @@ pub inline fn Pairs.ends_meet(self, bytes: [u8]) -> Bool {
 
   last_word = bytes.load_le32(bytes.size - 4)
   var back = @next(0, u16(last_word >> 16), backward)
-  proof word_has_pairs(bytes, bytes.size - 4)
   proof steps_back(self, bytes, bytes.size - 2, 0)
   proof steps_back(self, bytes, bytes.size - 4, back)
   back = @next(back, u16.wrap(last_word), backward)
@@ -76,6 +75,7 @@ pub inline fn Pairs.ends_meet(self, bytes: [u8]) -> Bool {
   @next(front, bytes.load_le16(4), 0) == back
 }
 
+// Returns the state after the bytes, which it reads as three words that overlap.
 pub inline fn Pairs.fold_short(self, bytes: [u8]) -> u8 {
   require 4 <= bytes.size <= 12
   claim result == @method.state_after(bytes)
@@ -87,11 +87,13 @@ pub inline fn Pairs.fold_short(self, bytes: [u8]) -> u8 {
   state_of(@fold_word(cursor, bytes, last, 4))
 }
 
+// The same, for any number of bytes.
 pub fn Pairs.fold(self, bytes: [u8]) -> u8 {
   claim result == @method.state_after(bytes)
 
   var cursor: Cursor = 0, at: Size = 0
   while at + 2 <= bytes.size {
+    // The cursor holds the state after the bytes so far, with none left to fold.
     invariant at <= bytes.size and cursor == @cursor_at(bytes, at, at)
 
     proof steps_forward(self, bytes, at, at + 2, cursor, 2)
@@ -100,7 +102,6 @@ pub fn Pairs.fold(self, bytes: [u8]) -> u8 {
   }
 
   if at < bytes.size {
-    proof one_more_byte(@method, bytes, at)
     proof next_folds(self, @method.state_after(bytes[..at]), cursor, bytes[at], 0, 1)
     cursor = @next(cursor, bytes[at], 1)
   }
@@ -116,7 +117,6 @@ inline fn Pairs.fold_word(self, cursor: Cursor, bytes: [u8], at: Size, count: In
 
   word = bytes.load_le32(at)
   halfway = @next(cursor, u16.wrap(word), count)
-  proof word_has_pairs(bytes, at)
   proof steps_forward(self, bytes, at, at + count, cursor, count)
   proof steps_forward(self, bytes, at + 2, at + count, halfway, 0)
   @next(halfway, u16(word >> 16), 0)
@@ -166,8 +166,6 @@ fn fill_rows(edit cursors: [Cursor], table: Table) {
   claim are_rows(cursors, table.rows, row_count)
 
   for row in 0..row_count {
-    invariant are_rows(cursors, table.rows, row)
-
     next = row_for(table, row % (foreign + 1), row / (foreign + 1))
     cursors[row * row_size..(row + 1) * row_size].copy_from(next)
   }

@@ -85,12 +85,6 @@ spec fn Pairs.is_back_at(self, bytes: [u8], at: Int, cursor: Int) -> Bool {
     and (cursor == @cursor_at(bytes, at, at)) == (@method.state_after(bytes) == 0)
 }
 
-proof fn word_has_pairs(bytes: [u8], at: Int) {
-  require 0 <= at, at + 4 <= bytes.size
-  claim u16.wrap(bytes.load_le32(at)) == bytes.load_le16(at)
-  claim bytes.load_le32(at) >> 16 == bytes.load_le16(at + 2)
-}
-
 proof fn next_is_entry(pairs: Pairs, cursor: Cursor, first: u8, second: u8, more: Int) {
   require 0 <= more < stride, cursor + more < row_size
   claim pairs.next(cursor, u16(first + 256 * second), more) == entry(
@@ -101,18 +95,8 @@ proof fn next_is_entry(pairs: Pairs, cursor: Cursor, first: u8, second: u8, more
   )
 
   spec row = row_of(pairs.method.alphabet, first, second)
-  prove pairs.tables.row_starts[first + 256 * second] == row * row_size
   prove row % 17 == symbol_of(pairs.method.alphabet, first)
     and row / 17 == symbol_of(pairs.method.alphabet, second)
-  prove pairs.tables.cursors[row * row_size + (cursor + more)]
-    == entry(pairs.method.rows, row % 17, row / 17, cursor + more)
-}
-
-proof fn times_is_step(pairs: Pairs, state: Int, byte: u8) {
-  require state >= 0
-  claim times(pairs.method.rows, min(state, rejected), symbol_of(pairs.method.alphabet, byte))
-    == min(pairs.method.step(state, byte), rejected)
-  claim pairs.method.step(state, byte) >= 0
 }
 
 proof fn next_folds(pairs: Pairs, state: Int, cursor: Cursor, first: u8, second: u8, more: Int) {
@@ -131,8 +115,6 @@ proof fn next_folds(pairs: Pairs, state: Int, cursor: Cursor, first: u8, second:
     }
 
   next_is_entry(pairs, cursor, first, second, more)
-  times_is_step(pairs, state, first)
-  times_is_step(pairs, after_one, second)
 }
 
 proof fn one_more_byte(method: Method, bytes: [u8], at: Int) {
@@ -146,8 +128,6 @@ proof fn steps_forward(pairs: Pairs, bytes: [u8], at: Int, end: Int, cursor: Cur
   require 0 <= more < stride, cursor + more == pairs.cursor_at(bytes, at, end)
   claim pairs.next(cursor, bytes.load_le16(at), more) == pairs.cursor_at(bytes, at + 2, end)
 
-  prove bytes.load_le16(at) == bytes[at] + 256 * bytes[at + 1]
-
   next_folds(
     pairs,
     pairs.method.state_after(bytes[..min(at, end)]),
@@ -156,35 +136,17 @@ proof fn steps_forward(pairs: Pairs, bytes: [u8], at: Int, end: Int, cursor: Cur
     bytes[at + 1],
     more,
   )
-  one_more_byte(pairs.method, bytes, at)
-  one_more_byte(pairs.method, bytes, at + 1)
 }
 
-// No column of the table repeats an entry, so a state has just one state before it.
-proof fn has_one_state_before(method: Method, x: Int, y: Int, state: Int, later: Int) {
-  require method.is_sound(),
-    method.rows.size <= max_symbols,
-    0 <= state <= rejected,
-    later != rejected
-  claim (state_before(method.rows, x, y, later, rejected + 1) == state)
-    == (times(method.rows, times(method.rows, state, x), y) == later)
-}
-
+// No column of the table repeats an entry, so a pair leads to a state from just one other.
 proof fn steps_back(pairs: Pairs, bytes: [u8], at: Int, cursor: Cursor) {
   require 0 <= at, at + 2 <= bytes.size, pairs.is_back_at(bytes, at + 2, cursor)
   claim pairs.is_back_at(bytes, at, pairs.next(cursor, bytes.load_le16(at), backward))
 
-  spec state = pairs.method.state_after(bytes[..at])
   spec x = symbol_of(pairs.method.alphabet, bytes[at])
   spec y = symbol_of(pairs.method.alphabet, bytes[at + 1])
-  prove bytes.load_le16(at) == bytes[at] + 256 * bytes[at + 1]
   next_is_entry(pairs, cursor, bytes[at], bytes[at + 1], backward)
   prove pairs.next(cursor, bytes.load_le16(at), backward)
     == state_before(pairs.method.rows, x, y, cursor / stride, rejected + 1) * stride
-  has_one_state_before(pairs.method, x, y, min(state, rejected), cursor / stride)
-  has_one_state_before(pairs.method, x, y, rejected, cursor / stride)
-  times_is_step(pairs, state, bytes[at])
-  times_is_step(pairs, pairs.method.step(state, bytes[at]), bytes[at + 1])
   one_more_byte(pairs.method, bytes, at)
-  one_more_byte(pairs.method, bytes, at + 1)
 }
