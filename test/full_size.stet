@@ -15,9 +15,12 @@ fn main() {
     if not runs_out_of_effort(size) { panic("the search for {size} should run out of effort") }
   }
 
-  checker = Checker("0123456789")
-  var ticket = checker.issue("0123456789".repeat(5_000_000)).into_bytes()
-  if not checker.is_valid(ticket) { panic("the long ticket should be valid") }
-  ticket.swap(0, 1)
-  if checker.is_valid(ticket) { panic("a swap in the long ticket should be caught") }
+  // An alphabet of over 16 symbols is folded another way.
+  for alphabet in ["0123456789", "0123456789ABCDEFGHIJ"] {
+    checker = Checker(alphabet)
+    var ticket = checker.issue("0123456789".repeat(5_000_000)).into_bytes()
+    if not checker.is_valid(ticket) { panic("the long ticket should be valid") }
+    ticket.swap(0, 1)
+    if checker.is_valid(ticket) { panic("a swap in the long ticket should be caught") }
+  }
 }
