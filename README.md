@@ -40,7 +40,7 @@ its table to `Table.from_weak_rows`.
 | Symbols | Result | Time |
 |-|-|-|
 | Odd, or a multiple of 4 | Found by a formula | Up to 2 ms |
-| 10 | Found by backtracking | 1 ms |
+| 10 | Found by backtracking, as your program is built | At once |
 | 14 | Found by backtracking | 0.15 s |
 | 2 or 6 | `NoTable.impossible` | At once |
 | 18, 22, 26… | `NoTable.out_of_effort`: a table exists, but the default limit doesn't reach it | 1 to 2 s |
@@ -48,13 +48,24 @@ its table to `Table.from_weak_rows`.
 For a size in the last two rows, add or remove a symbol. The work limit counts steps and not time, so
 the outcome is the same on every machine.
 
-A checker holds a 64 KB lookup table, and checks over 100 million ten-character tickets a second on
-one core. bench/main.stet measures that, and the searches.
+## Speed
+| Symbols | A checker holds | It folds | To check | To issue |
+|-|-|-|-|-|
+| Up to 16 | 170 KB | Two characters a step | 5 ns | 11 ns |
+| More | 64 KB, and its table's rows | One character a step | 16 ns | 21 ns |
+
+Those times are for one core, and tickets of 6 to 12 characters in mixed order. With up to 16 symbols,
+such tickets take a path with no loop, and other lengths take longer when they're mixed. Making a
+checker for up to 13 symbols takes about 30 µs.
+
+bench/year.stet times a year of tickets, which is 60 million issued and 300 million checks, in about
+2.2 s. bench/main.stet times the searches, and tickets that all have one length.
 
 ## What's proved
 - A valid ticket is no longer valid after one character is changed to any other byte, or two unequal
   neighbours are swapped. That includes the check character, for every checker and every length
   (proved.stet).
+- `is_valid` gives the answer of a plain fold through the table, whichever path it takes.
 - `issue` succeeds exactly when the number is in the alphabet, and returns that number and one more
   character, which make a valid ticket.
 - `from_rows` accepts exactly the totally anti-symmetric quasigroups of up to 128 symbols, and
@@ -68,4 +79,4 @@ by the test in `from_rows`, and a bad one would be a panic.
 
 It's only tested that the search finds the tables above, stops at its limit, and gives the same table
 each time, and that no table exists for two or six symbols (by trying them all). The speeds are only
-measured.
+measured, and the number of lookups is neither proved nor tested.

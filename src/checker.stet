@@ -7,6 +7,7 @@ import ./quasigroup { Table, is_totally_anti_symmetric }
 import ./search { NoTable, default_work_limit, find_table }
 import ./singles { Singles }
 
+// Pairs is the faster way to fold, but its table grows with the square of the alphabet.
 type Folder = pairs(Pairs) | singles(Singles)
 
 pub type Checker {
