@@ -59,7 +59,7 @@ such tickets take a path with no loop, and other lengths take longer when they'r
 checker for up to 13 symbols takes about 30 µs.
 
 bench/year.stet times a year of tickets, which is 60 million issued and 300 million checks, in about
-2.2 s. bench/main.stet times the searches, and tickets that all have one length.
+2.3 s. bench/main.stet times the searches, and tickets that all have one length.
 
 ## What's proved
 - A valid ticket is no longer valid after one character is changed to any other byte, or two unequal

@@ -1,6 +1,5 @@
 // Issues and checks tickets.
 
-import hint
 import ./method { Method, is_alphabet, rejected }
 import ./pairs { Pairs }
 import ./quasigroup { Table, is_totally_anti_symmetric }
@@ -152,7 +151,6 @@ inline fn join_short(number: [u8], last: Ascii) -> Text {
 fn Checker.fold(self, bytes: [u8]) -> u8 {
   claim result == @state_after(bytes)
 
-  hint.no_inline()  // A copy of these loops in the caller's own loop would take its registers.
   match @folder {
     :pairs(steps) => steps.fold(bytes)
     :singles(steps) => steps.fold(bytes)
