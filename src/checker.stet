@@ -98,7 +98,9 @@ pub fn Checker.check_character(self, number: [u8]) -> Char fails NotInAlphabet {
     Int(result) <= 127 and @step(@state_after(number), u8(Int(result))) == 0
   }
 
+  claim if fails NotInAlphabet(problem) { @is_first_foreign(number, problem.at) }
   claim never allocates
+  claim never panics
 
   state = if @folder is :pairs(steps) and 4 <= number.size <= 12 {
     steps.fold_short(number)
@@ -120,6 +122,10 @@ pub fn Checker.issue(self, number: Str) -> Text fails NotInAlphabet {
   claim if succeeds {
     @is_valid(result) and result.bytes[..result.size - 1] == number.bytes
   }
+
+  claim if succeeds { Char(result.bytes[number.size]) == @check_character(number) }
+  claim if fails NotInAlphabet(problem) { @is_first_foreign(number, problem.at) }
+  claim never panics
 
   last = Ascii(Int(@check_character(number)))
   if 4 <= number.size <= 12 { return join_short(number, last) }
@@ -169,8 +175,6 @@ fn test_alphabet(alphabet: [u8]) fails BadAlphabet {
 
 // The definitions that the claims use.
 
-// The definitions that the claims use.
-
 spec fn Folder.method(self) -> Method {
   match self {
     :pairs(steps) => steps.method
@@ -188,3 +192,9 @@ pub spec fn Checker.state_after(self, bytes: [u8]) -> u8 {
 }
 
 pub spec fn Checker.step(self, state: u8, byte: u8) -> u8 { u8(@method().step(state, byte)) }
+
+pub spec fn Checker.is_first_foreign(self, number: [u8], at: Int) -> Bool {
+  0 <= at < number.size
+    and not @alphabet.bytes.has(number[at])
+    and every earlier in 0..at { @alphabet.bytes.has(number[earlier]) }
+}
