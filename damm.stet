@@ -19,5 +19,13 @@ pub const default_work_limit = search.default_work_limit
 
 // Finds a totally anti-symmetric quasigroup. A size always gets the same one, whatever the limit.
 pub fn find_table(size: SymbolCount, work_limit: Size = default_work_limit) -> Table fails NoTable {
+  claim if succeeds {
+    result.rows.size == size and quasigroup.is_totally_anti_symmetric(result.rows)
+  }
+
+  claim if size % 4 != 2 { succeeds }
+  claim (fails NoTable.impossible(size)) == (size == 2 or size == 6)
+  claim if fails and size != 2 and size != 6 { fails NoTable.out_of_effort(size, work_limit) }
+
   search.find_table(size, work_limit)
 }

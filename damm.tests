@@ -5,3 +5,4 @@ test "a table's rows can be saved, and give the same tickets when they're loaded
 }
 
 expect find_table(10, work_limit: 1) fails :out_of_effort(10, 1)
+expect find_table(6, work_limit: 0) fails :impossible(6)

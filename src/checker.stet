@@ -50,11 +50,19 @@ NotInAlphabet is Shown {
 // matters. Make one Checker and keep it, since this may search.
 pub fn Checker.new(alphabet: Str, work_limit: Size = default_work_limit) -> Checker
     fails BadAlphabet | NoTable {
+  spec size = alphabet.size
+  spec is_good = is_alphabet(alphabet.bytes)
+
   claim if succeeds {
     result.alphabet == alphabet and is_totally_anti_symmetric(result.table.rows)
   }
 
-  claim if is_alphabet(alphabet.bytes) and alphabet.size % 4 != 2 { succeeds }
+  claim if is_good and size % 4 != 2 { succeeds }
+  claim (fails BadAlphabet(_)) == not is_good
+  claim (fails NoTable.impossible(size)) == (is_good and (size == 2 or size == 6))
+  claim if fails and is_good and size != 2 and size != 6 {
+    fails NoTable.out_of_effort(size, work_limit)
+  }
 
   test_alphabet(alphabet)
   Checker.with_table(alphabet, find_table(alphabet.size, work_limit))
