@@ -2,6 +2,7 @@
 
 pub module
 
+import ./src/backtrack { values_tried }
 import ./src/checker
 import ./src/quasigroup
 import ./src/search
@@ -26,6 +27,11 @@ pub fn find_table(size: SymbolCount, work_limit: Size = default_work_limit) -> T
   claim if size % 4 != 2 { succeeds }
   claim (fails NoTable.impossible(size)) == (size == 2 or size == 6)
   claim if fails and size != 2 and size != 6 { fails NoTable.out_of_effort(size, work_limit) }
+
+  // It keeps to its work limit, and gives up only when that has no room for another try.
+  claim terminates
+  claim values_tried() * size <= work_limit
+  claim if fails NoTable.out_of_effort(_, _) { (values_tried() + 1) * size > work_limit }
 
   search.find_table(size, work_limit)
 }

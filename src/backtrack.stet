@@ -19,6 +19,9 @@ pub type Outcome = found(List<List<Int>>) | exhausted | out_of_work
 // other cells it then looks at.
 pub fn run(size: Size, assumption: Assumption, edit work_left: Size) -> Outcome {
   require 2 <= size <= max_size
+  claim terminates
+  claim values_tried() * size == old work_left - work_left
+  claim if result is :out_of_work { work_left < size }
 
   (free_rows, copies) = match assumption {
     :rotation => (1, size - 1)
@@ -30,6 +33,9 @@ pub fn run(size: Size, assumption: Assumption, edit work_left: Size) -> Outcome 
 
   var chosen = List<Entry>(), entry = Entry { row: 1, column: 0, value: 0 }
   while entry.row <= free_rows {
+    // A pass uses up some work, or else backs up, or else goes on to the cell's next value.
+    decreases (work_left, chosen.size, size - entry.value)
+
     if entry.value == size {
       entry = chosen.pop() else return :exhausted
       grid.erase_copies(entry, copies)
@@ -49,6 +55,9 @@ pub fn run(size: Size, assumption: Assumption, edit work_left: Size) -> Outcome 
 
   :found(grid.rows())
 }
+
+// How many times a call has tried a value in a cell, which is what the work limit counts.
+pub spec fn values_tried() -> Int { Grid.try_copies.calls.size }
 
 // Says that row·column is value.
 data Entry { row: Int, column: Int, value: Int }

@@ -1,5 +1,6 @@
 // Issues and checks tickets.
 
+import ./backtrack { values_tried }
 import ./method { Method, is_alphabet, rejected }
 import ./pairs { Pairs }
 import ./quasigroup { Table, is_totally_anti_symmetric }
@@ -63,6 +64,11 @@ pub fn Checker.new(alphabet: Str, work_limit: Size = default_work_limit) -> Chec
   claim if fails and is_good and size != 2 and size != 6 {
     fails NoTable.out_of_effort(size, work_limit)
   }
+
+  // It keeps to its work limit, and gives up only when that has no room for another try.
+  claim terminates
+  claim values_tried() * size <= work_limit
+  claim if fails NoTable.out_of_effort(_, _) { (values_tried() + 1) * size > work_limit }
 
   test_alphabet(alphabet)
   Checker.with_table(alphabet, find_table(alphabet.size, work_limit))

@@ -1,7 +1,7 @@
 // Finds a table: by formula where there is one, and otherwise by backtracking.
 
 import ./algebra
-import ./backtrack { Assumption }
+import ./backtrack { Assumption, values_tried }
 import ./quasigroup { Table, is_totally_anti_symmetric, max_size }
 
 // This many steps take about two seconds. Ten symbols need 50,000, and fourteen need 9 million.
@@ -31,6 +31,9 @@ pub fn find_table(size: SymbolCount, work_limit: Size) -> Table fails NoTable {
   claim (fails NoTable.impossible(size)) == (size == 2 or size == 6)
   claim if fails and size != 2 and size != 6 { fails NoTable.out_of_effort(size, work_limit) }
   claim if size % 4 != 2 { succeeds }
+  claim terminates
+  claim values_tried() * size <= work_limit
+  claim if fails NoTable.out_of_effort(_, _) { (values_tried() + 1) * size > work_limit }
 
   // Damm proved that every other size has a table. The tests confirm these two by trying them all.
   if size is 2 | 6 { fail :impossible(size) }
@@ -51,6 +54,11 @@ fn search_for_ten() -> Found {
 }
 
 fn backtrack_for(size: SymbolCount, work_limit: Size) -> List<List<Int>> fails NoTable {
+  claim values_tried() * size <= work_limit
+  claim if fails {
+    fails NoTable.out_of_effort(size, work_limit) and (values_tried() + 1) * size > work_limit
+  }
+
   if size == 10 and work_limit >= for_ten.work_needed { return for_ten.rows }
 
   var work_left = work_limit
