@@ -14,7 +14,7 @@ pub type NotInAlphabet = checker.NotInAlphabet
 pub type Table = quasigroup.Table
 pub type Flaw = quasigroup.Flaw
 pub type NoTable = search.NoTable
-pub type SymbolCount = search.SymbolCount
+pub type SymbolCount = quasigroup.SymbolCount
 
 pub const default_work_limit = search.default_work_limit
 

@@ -6,9 +6,11 @@
 //
 // Tickets that are already printed depend on these exact formulas.
 
+import ./quasigroup { SymbolCount }
+
 // Returns the rows for a size, or none if it's twice an odd number.
-pub fn candidate(size: Size) -> List<List<Int>>? {
-  require size > 0
+pub fn candidate(size: SymbolCount) -> List<List<Int>>? {
+  claim (result is none) == (size % 4 == 2)
 
   if size % 4 == 2 { return none }
   power_of_two = 1 << u64(size).trailing_zeros()
@@ -21,7 +23,7 @@ pub fn candidate(size: Size) -> List<List<Int>>? {
 }
 
 // Multiplies a polynomial by t, modulo t^k + t + 1, where ring_size is 2^k.
-fn times_t(polynomial: Int, ring_size: Int) -> Int {
+fn times_t(polynomial: Size, ring_size: Size) -> Int {
   doubled = 2 * polynomial
   if doubled < ring_size { doubled } else { (doubled - ring_size) ^ 0b11 }
 }

@@ -5,7 +5,7 @@
 //
 // Tickets that are already printed depend on the order in which cells and values are tried.
 
-import ./quasigroup { max_size }
+import ./quasigroup { Symbol, SymbolCount, max_size }
 
 // What the search assumes about the table.
 // - rotation: renaming each symbol to the next, in the cycle 1, 2… size - 1, 1, leaves the table as
@@ -17,8 +17,8 @@ pub type Outcome = found(List<List<Int>>) | exhausted | out_of_work
 
 // Takes `size` steps from work_left for each value that it tries in a cell, which is about how many
 // other cells it then looks at.
-pub fn run(size: Size, assumption: Assumption, edit work_left: Size) -> Outcome {
-  require 2 <= size <= max_size
+pub fn run(size: SymbolCount, assumption: Assumption, edit work_left: Size) -> Outcome {
+  require size >= 2
   claim terminates
   claim values_tried() * size == old work_left - work_left
   claim if result is :out_of_work { work_left < size }
@@ -29,28 +29,30 @@ pub fn run(size: Size, assumption: Assumption, edit work_left: Size) -> Outcome 
   }
 
   var grid = Grid.new(size)
-  for y in 0..size { grid.put(Entry { row: 0, column: y, value: y }) }
+  for y in 0..size { grid.put(Entry { row: 0, column: u8(y), value: u8(y) }) }
 
-  var chosen = List<Entry>(), entry = Entry { row: 1, column: 0, value: 0 }
-  while entry.row <= free_rows {
+  var chosen = List<Entry>(), row: Size = 1, column: Symbol = 0, value: Size = 0
+  while row <= free_rows {
     // A pass uses up some work, or else backs up, or else goes on to the cell's next value.
-    decreases (work_left, chosen.size, size - entry.value)
+    decreases (work_left, chosen.size, max_size - value)
 
-    if entry.value == size {
-      entry = chosen.pop() else return :exhausted
-      grid.erase_copies(entry, copies)
-    } else if grid.has_room_for(entry) {
-      if work_left < size { return :out_of_work }
-      work_left -= size
-
-      if grid.try_copies(entry, copies) {
-        chosen.push(entry)
-        entry = entry.first_in_next_cell(size)
-        continue
-      }
+    if value >= size {
+      last = chosen.pop() else return :exhausted
+      grid.erase_copies(last, copies)
+      (row, column, value) = (last.row, last.column, last.value + 1)
+      continue
     }
 
-    entry.value += 1
+    entry = Entry { row: u8(row), column, value: u8(value) }
+    value += 1
+    if not grid.has_room_for(entry) { continue }
+    if work_left < size { return :out_of_work }
+    work_left -= size
+
+    if grid.try_copies(entry, copies) {
+      chosen.push(entry)
+      (row, column, value) = if column + 1 < size { (row, column + 1, 0) } else { (row + 1, 0, 0) }
+    }
   }
 
   :found(grid.rows())
@@ -60,35 +62,27 @@ pub fn run(size: Size, assumption: Assumption, edit work_left: Size) -> Outcome 
 pub spec fn values_tried() -> Int { Grid.try_copies.calls.size }
 
 // Says that row·column is value.
-data Entry { row: Int, column: Int, value: Int }
+data Entry { row: Symbol, column: Symbol, value: Symbol }
 
-fn Entry.first_in_next_cell(self, size: Size) -> Entry {
-  if @column + 1 < size {
-    Entry { row: @row, column: @column + 1, value: 0 }
-  } else {
-    Entry { row: @row + 1, column: 0, value: 0 }
-  }
-}
-
-fn Entry.rotated(self, size: Size) -> Entry {
+fn Entry.rotated(self, size: SymbolCount) -> Entry {
   Entry { row: rotate(@row, size), column: rotate(@column, size), value: rotate(@value, size) }
 }
 
-fn rotate(symbol: Int, size: Size) -> Int {
+fn rotate(symbol: Symbol, size: SymbolCount) -> Symbol {
   if symbol == 0 { 0 } else if symbol + 1 < size { symbol + 1 } else { 1 }
 }
 
-type Square = [[u8?; max_size]; max_size]
+type Square = [[Symbol?; max_size]; max_size]
 
 // A partly filled table, in which any two parts of an entry lead straight to the third.
 type Grid {
-  size: Size,
+  size: SymbolCount,
   value_at: Square,   // By row and column.
   column_of: Square,  // By row and value.
   row_of: Square,     // By column and value.
 }
 
-fn Grid.new(size: Size) -> Grid {
+fn Grid.new(size: SymbolCount) -> Grid {
   blank: Square = [[none; max_size]; max_size]
   Grid { size, value_at: blank, column_of: blank, row_of: blank }
 }
@@ -98,9 +92,9 @@ fn Grid.has_room_for(self, entry: Entry) -> Bool {
 }
 
 fn Grid.put(edit self, entry: Entry) {
-  @value_at[entry.row][entry.column] = u8(entry.value)
-  @column_of[entry.row][entry.value] = u8(entry.column)
-  @row_of[entry.column][entry.value] = u8(entry.row)
+  @value_at[entry.row][entry.column] = entry.value
+  @column_of[entry.row][entry.value] = entry.column
+  @row_of[entry.column][entry.value] = entry.row
 }
 
 // Puts in an entry and its rotations, `copies` in all. If that rules the table out, it returns
@@ -131,7 +125,7 @@ fn Grid.erase_copies(edit self, first: Entry, copies: Int) {
 
 // Whether the filled cells make some (c·x)·y equal (c·y)·x, with this entry as one of the four.
 fn Grid.misses_swap_through(self, entry: Entry) -> Bool {
-  for other in 0..@size {
+  for other in 0..u8(@size) {
     if other == entry.column { continue }
 
     // The entry may be the first of two lookups, or the second.
@@ -142,12 +136,14 @@ fn Grid.misses_swap_through(self, entry: Entry) -> Bool {
   false
 }
 
-fn Grid.misses_swap(self, c: Int, x: Int, y: Int) -> Bool {
+fn Grid.misses_swap(self, c: Symbol, x: Symbol, y: Symbol) -> Bool {
   @after_two(c, x, y) is some(value) and @after_two(c, y, x) == value
 }
 
 // Returns (c·x)·y, if both of its cells are filled.
-fn Grid.after_two(self, c: Int, x: Int, y: Int) -> u8? { @value_at[try @value_at[c][x]][y] }
+fn Grid.after_two(self, c: Symbol, x: Symbol, y: Symbol) -> Symbol? {
+  @value_at[try @value_at[c][x]][y]
+}
 
 fn Grid.rows(self) -> List<List<Int>> {
   List.filled_by(@size, x => List.filled_by(@size, y => {

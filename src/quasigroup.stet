@@ -7,6 +7,9 @@
 // An alphabet is made of ASCII characters, so no larger table could be used.
 pub const max_size = 128
 
+pub type SymbolCount = Int where 1 <= it <= max_size
+pub type Symbol = u8 where it < max_size
+
 pub type Table { pub readonly rows: List<List<Int>> }
   claim is_weakly_anti_symmetric(@rows)
 

@@ -2,12 +2,10 @@
 
 import ./algebra
 import ./backtrack { Assumption, values_tried }
-import ./quasigroup { Table, is_totally_anti_symmetric, max_size }
+import ./quasigroup { SymbolCount, Table, is_totally_anti_symmetric }
 
 // This many steps take about two seconds. Ten symbols need 50,000, and fourteen need 9 million.
 pub const default_work_limit = 100_000_000
-
-pub type SymbolCount = Int where 1 <= it <= max_size
 
 // - impossible: no table of this size exists, so no amount of work would find one.
 // - out_of_effort: one exists, but the search reached its limit first.
@@ -54,6 +52,7 @@ fn search_for_ten() -> Found {
 }
 
 fn backtrack_for(size: SymbolCount, work_limit: Size) -> List<List<Int>> fails NoTable {
+  require size >= 2
   claim values_tried() * size <= work_limit
   claim if fails {
     fails NoTable.out_of_effort(size, work_limit) and (values_tried() + 1) * size > work_limit

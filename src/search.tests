@@ -1,4 +1,5 @@
 import ./plain
+import ./quasigroup { max_size }
 
 test "every size up to 17 gets a table, apart from two and six" {
   set_time_limit(120s)
@@ -25,6 +26,14 @@ test "a formula needs no work" {
 
 test "the limit doesn't change which table is found" {
   expect find_table(10, 50_000).rows == find_table(10, default_work_limit).rows
+}
+
+// If a search needed more, a caller who had set a limit could no longer check their tickets.
+test "the least limit that finds a table never changes, and it finds the same one" {
+  set_time_limit(120s)
+  (size, needed) = each((10, 49_670), (14, 8_707_034))
+  expect find_table(size, needed).rows == find_table(size, default_work_limit).rows
+  expect find_table(size, needed - 1) fails NoTable.out_of_effort(size, needed - 1)
 }
 
 test "the search for ten symbols needs the same work as if it ran at each call" {
