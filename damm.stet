@@ -2,6 +2,10 @@
 
 pub module
 
+// Alphabets, tickets and saved tables all come from outside, so every index and sum is proved.
+must only panic explicitly
+must terminate
+
 import ./src/backtrack { values_tried }
 import ./src/checker
 import ./src/quasigroup

@@ -3,7 +3,7 @@
 import ./backtrack { values_tried }
 import ./method { Method, is_alphabet, rejected }
 import ./pairs { Pairs }
-import ./quasigroup { Table, is_totally_anti_symmetric }
+import ./quasigroup { Table, is_totally_anti_symmetric, max_size }
 import ./search { NoTable, default_work_limit, find_table }
 import ./singles { Singles }
 
@@ -179,12 +179,16 @@ fn Checker.fold(self, bytes: [u8]) -> u8 {
 
 fn test_alphabet(alphabet: [u8]) fails BadAlphabet {
   claim succeeds == is_alphabet(alphabet)
+  claim if succeeds { alphabet.size <= max_size }
 
   if alphabet.is_empty() { fail :empty }
   for at, character in alphabet {
     if character > 127 { fail :not_ascii(at) }
     if alphabet[..at].has(character) { fail :repeated(at) }
   }
+
+  // There are only so many ASCII characters.
+  proof pigeonhole_in_range(alphabet, character => Int(character), 0, max_size)
 }
 
 // The definitions that the claims use.
