@@ -81,6 +81,8 @@ pub fn Checker.with_table(alphabet: Str, take table: Table) -> Checker fails Bad
     result.alphabet == alphabet and result.table.rows == (old table).rows
   }
 
+  claim never panics
+
   test_alphabet(alphabet)
   if alphabet.size != table.size() { fail :wrong_size(alphabet.size, table.size()) }
 
@@ -88,6 +90,10 @@ pub fn Checker.with_table(alphabet: Str, take table: Table) -> Checker fails Bad
     :pairs(Pairs(alphabet, table))
   } else {
     :singles(Singles(alphabet, table))
+  }
+
+  prove every row in table.rows { row.has(0) } by {
+    pigeonhole_in_range(row, entry => entry, 0, row.size)
   }
 
   closers = table.rows.map(row => alphabet[row.find(0) else panic("every row has a 0")])

@@ -41,6 +41,7 @@ Flaw is Shown {
 pub fn Table.from_rows(rows: [List<Int>]) -> Table fails Flaw {
   claim succeeds == is_totally_anti_symmetric(rows)
   claim if succeeds { result.rows == rows }
+  claim never panics
 
   accepted = Table.from_weak_rows(rows)
   for x in 0..rows.size {
@@ -57,6 +58,7 @@ pub fn Table.from_rows(rows: [List<Int>]) -> Table fails Flaw {
 pub fn Table.from_weak_rows(rows: [List<Int>]) -> Table fails Flaw {
   claim succeeds == is_weakly_anti_symmetric(rows)
   claim if succeeds { result.rows == rows }
+  claim never panics
 
   test_shape(rows)
   test_repeats(rows)
