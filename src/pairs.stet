@@ -6,6 +6,7 @@
 
 part proofs/pairs
 
+import ./lookup { Lookup }
 import ./method { Method }
 import ./quasigroup { Table }
 
@@ -29,16 +30,18 @@ type Cursor = u8 where it < row_size
 const row_count = (foreign + 1) * (foreign + 1)
 type RowStart = u16 where it <= (row_count - 1) * row_size
 
-// The types make every index fit, so a lookup needs no bounds check.
-type Tables {
-  row_starts: [RowStart; 1 << 16],                   // By a pair of bytes, with the first one low.
-  cursors: [Cursor; row_count * row_size + stride],  // The next one, by row and then by cursor.
-}
+const pair_count = 1 << 16
+const cursor_count = row_count * row_size + stride
 
-pub type Pairs { tables: Box<Tables>, pub readonly method: ProofOnly<Method> }
+// The types make every index fit, so a lookup needs no bounds check.
+pub type Pairs {
+  row_starts: Lookup<RowStart, pair_count>,  // By a pair of bytes, with the first one low.
+  cursors: Lookup<Cursor, cursor_count>,     // The next one, by row and then by cursor.
+  pub readonly method: ProofOnly<Method>,
+}
   claim @method.is_sound() and @method.alphabet.size <= max_symbols
-  claim are_row_starts(@tables.row_starts, @method.alphabet, 256)
-  claim are_rows(@tables.cursors, @method.rows, row_count)
+  claim are_row_starts(@row_starts.all(), @method.alphabet, 256)
+  claim are_rows(@cursors.all(), @method.rows, row_count)
 
 pub fn Pairs.new(alphabet: [u8], table: Table) -> Pairs {
   spec method = Method { alphabet, rows: table.rows }
@@ -46,14 +49,11 @@ pub fn Pairs.new(alphabet: [u8], table: Table) -> Pairs {
   proved require method.is_sound(), alphabet.size <= max_symbols
   claim identical(result.method, method)
 
-  var tables = Box.of(Tables {
-    row_starts: [row_start(foreign, foreign); 1 << 16],
-    cursors: [0; row_count * row_size + stride],
-  })
-
-  fill_row_starts(edit tables.row_starts, alphabet)
-  fill_rows(edit tables.cursors, table)
-  Pairs { tables, method: proof_only(method) }
+  var row_starts = Box.of([row_start(foreign, foreign); pair_count])
+  var cursors = Box.of([Cursor(0); cursor_count])
+  fill_row_starts(edit row_starts[..], alphabet)
+  fill_rows(edit cursors[..], table)
+  Pairs { row_starts: Lookup(row_starts), cursors: Lookup(cursors), method: proof_only(method) }
 }
 
 // Whether the bytes fold to state 0. It goes back from there over the last six, and forward from
@@ -126,7 +126,7 @@ inline fn Pairs.fold_word(self, cursor: Cursor, bytes: [u8], at: Size, count: In
 inline fn Pairs.next(self, cursor: Cursor, pair: u16, more: Int) -> Cursor {
   require 0 <= more < stride
 
-  @tables.cursors[Int(@tables.row_starts[pair]) + more + cursor]
+  @cursors.get(Int(@row_starts.get(pair)) + more + cursor)
 }
 
 fn state_of(cursor: Cursor) -> u8 {
@@ -140,7 +140,7 @@ fn row_start(x: Int, y: Int) -> RowStart {
 }
 
 fn fill_row_starts(edit row_starts: [RowStart], alphabet: [u8]) {
-  proved require row_starts.size == 1 << 16,
+  proved require row_starts.size == pair_count,
     method.is_alphabet(alphabet),
     alphabet.size <= max_symbols
   proved require every start in row_starts { start == row_start(foreign, foreign) }
@@ -148,7 +148,7 @@ fn fill_row_starts(edit row_starts: [RowStart], alphabet: [u8]) {
 
   for second in 0..256 {
     invariant are_row_starts(row_starts, alphabet, second)
-    invariant every pair in second * 256..1 << 16 {
+    invariant every pair in second * 256..pair_count {
       row_starts[pair] == row_start(foreign, foreign)
     }
 

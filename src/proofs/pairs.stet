@@ -16,7 +16,7 @@ spec fn row_of(alphabet: [u8], first: Int, second: Int) -> Int {
 
 // The entries are right for each pair whose second byte is below `done`.
 spec fn are_row_starts(row_starts: [RowStart], alphabet: [u8], done: Int) -> Bool {
-  row_starts.size == 1 << 16 and done <= 256 and every pair in 0..done * 256 {
+  row_starts.size == pair_count and done <= 256 and every pair in 0..done * 256 {
     row_starts[pair] == row_of(alphabet, pair % 256, pair / 256) * row_size
   }
 }
