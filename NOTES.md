@@ -1,14 +1,17 @@
 # Notes
 
 ## Open questions
+- **Does "one lookup per character" (rule 7) count every array read? If so, the code breaks it for
+  alphabets of up to 16 symbols.** The table of states is read at most once for each character. But
+  with those alphabets, each read covers two characters, and first reads a second array to turn their
+  bytes into a row. Counting both, a ticket of 6 to 11 characters takes 12 reads, and any other of odd
+  length takes one too many. We've kept this, because the owner asked for the speed: with exactly one
+  read for each character, the checks in bench/year.stet take nearly three times as long. To have that
+  instead, always fold with `Singles`, as larger alphabets do.
 - **Should a table that is only weakly totally anti-symmetric be accepted?** The decimal table that
   is usually published for Damm's method is one: it catches every slip, but has 0·9 = 9·0. We
   refuse such a table by default, and accept it through a call that says "weak" in its name, so
   that tickets from other software can be checked. Every table that we find has the full property.
-- **Is "one lookup per character" a limit on the steps through the table?** We take it so. With up to
-  16 symbols, a step covers two characters, and a ticket of 6 to 12 characters always takes six steps,
-  since that's faster than a loop. Each step first reads a second array to turn its two bytes into a
-  row. If those reads count too, such a ticket takes 12 lookups, which is up to two per character.
 
 ## Rules that must always hold
 1. A valid ticket with one character changed is never valid, even if that's the check character.
@@ -19,8 +22,8 @@
 5. We're told "impossible" for two or six symbols and for no other number. A search that reaches its
    work limit stops, and says that instead.
 6. The same alphabet always gets the same table, so tickets that are already printed stay valid.
-7. Checking a ticket takes at most one step through the table for each character, and allocates
-   nothing.
+7. Checking a ticket takes no more than one lookup for each character, and allocates nothing. The
+   first open question says where the code may fall short of this.
 
 ## Other rules
 - An empty number can be issued. Its ticket is just the check character.

@@ -1,6 +1,7 @@
 // Issues and checks tickets.
 
 import ./backtrack { values_tried }
+import ./lookup { lookups }
 import ./method { Method, is_alphabet, rejected }
 import ./pairs { Pairs }
 import ./quasigroup { Table, is_totally_anti_symmetric, max_size }
@@ -18,6 +19,7 @@ pub type Checker {
 }
   claim Method { alphabet: @alphabet.bytes, rows: @table.rows }.is_sound()
   claim identical(@folder.method(), Method { alphabet: @alphabet.bytes, rows: @table.rows })
+  claim (@folder is :pairs(_)) == (@alphabet.size <= pairs.max_symbols)
   claim @closers.size == @alphabet.size
   claim every state in 0..@closers.size { @folder.method().step(state, @closers[state]) == 0 }
 
@@ -106,6 +108,20 @@ pub fn Checker.is_valid(self, ticket: [u8]) -> Bool {
   claim result == (ticket.size > 0 and @state_after(ticket) == 0)
   claim never allocates
   claim never panics
+
+  // The table of states is read at most once for each character.
+  claim Pairs.next.calls.size + Singles.next.calls.size <= ticket.size
+
+  // This counts every read, including those that turn a pair of bytes into a row of that table. It
+  // can be more than one for each character, which NOTES.md asks the owner about.
+  claim lookups()
+    == if @alphabet.size > 16 {
+      ticket.size
+    } else if 6 <= ticket.size <= 12 {
+      12
+    } else {
+      ticket.size + ticket.size % 2
+    }
 
   if @folder is :pairs(steps) and 6 <= ticket.size <= 12 { return steps.ends_meet(ticket) }
   @fold(ticket) == 0 and not ticket.is_empty()

@@ -15,3 +15,6 @@ pub inline fn Lookup.get(self, at: Size) -> read T {
 }
 
 pub spec fn Lookup.all(self) -> [T] { @entries[..] }
+
+// How many entries a call has read, from all such arrays.
+pub spec fn lookups() -> Int { Lookup.get.calls.size }

@@ -6,7 +6,7 @@
 
 part proofs/pairs
 
-import ./lookup { Lookup }
+import ./lookup { Lookup, lookups }
 import ./method { Method }
 import ./quasigroup { Table }
 
@@ -90,11 +90,13 @@ pub inline fn Pairs.fold_short(self, bytes: [u8]) -> u8 {
 // The same, for any number of bytes.
 pub fn Pairs.fold(self, bytes: [u8]) -> u8 {
   claim result == @method.state_after(bytes)
+  claim lookups() == bytes.size + bytes.size % 2 and Pairs.next.calls.size == (bytes.size + 1) / 2
 
   var cursor: Cursor = 0, at: Size = 0
   while at + 2 <= bytes.size {
     // The cursor holds the state after the bytes so far, with none left to fold.
     invariant at <= bytes.size and cursor == @cursor_at(bytes, at, at)
+    invariant at % 2 == 0 and lookups() == at and Pairs.next.calls.size == at / 2
 
     proof steps_forward(self, bytes, at, at + 2, cursor, 2)
     cursor = @next(cursor, bytes.load_le16(at), 2)

@@ -1,6 +1,6 @@
 // Folds a ticket one character at a time, which works for any alphabet.
 
-import ./lookup { Lookup }
+import ./lookup { Lookup, lookups }
 import ./method { Method, rejected }
 import ./quasigroup { Table }
 
@@ -37,6 +37,7 @@ pub fn Singles.new(alphabet: [u8], table: Table) -> Singles {
 
 pub fn Singles.fold(self, bytes: [u8]) -> u8 {
   claim result == @method.state_after(bytes)
+  claim lookups() == bytes.size and Singles.next.calls.size == bytes.size
 
   var state = u8(0)
   for byte in bytes { state = @next(state, byte) }
