@@ -28,6 +28,7 @@ pub fn find_table(size: SymbolCount, work_limit: Size = default_work_limit) -> T
     result.rows.size == size and quasigroup.is_totally_anti_symmetric(result.rows)
   }
 
+  claim if succeeds { result.rows == search.find_table(size, work_limit).rows }
   claim if size % 4 != 2 { succeeds }
   claim (fails NoTable.impossible(size)) == (size == 2 or size == 6)
   claim if fails and size != 2 and size != 6 { fails NoTable.out_of_effort(size, work_limit) }

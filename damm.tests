@@ -6,3 +6,17 @@ test "a table's rows can be saved, and give the same tickets when they're loaded
 
 expect find_table(10, work_limit: 1) fails :out_of_effort(10, 1)
 expect find_table(6, work_limit: 0) fails :impossible(6)
+
+// If this fails, mend the code: the change would void tickets that are printed.
+test "a number always gets the same ticket" {
+  (alphabet, ticket) = each(
+    ("0123456789", "908172635441"),
+    ("9876543210", "407216"),
+    ("0123456789X", "40721X99"),
+    ("0123456789AB", "B40721A8"),
+    ("0123456789ABCDEF", "C0FFEEE"),
+    ("0123456789ABCDEFGHIJKLMNOPQRSTUVWXYZ", "ROOM417F"),
+  )
+
+  expect Checker(alphabet).issue(ticket.first_bytes(ticket.size - 1)) == ticket
+}

@@ -60,6 +60,9 @@ pub fn Checker.new(alphabet: Str, work_limit: Size = default_work_limit) -> Chec
     result.alphabet == alphabet and is_totally_anti_symmetric(result.table.rows)
   }
 
+  // It uses the search's table as it is, and the tests pin those tables.
+  claim if succeeds { result.table.rows == find_table(size, work_limit).rows }
+
   claim if is_good and size % 4 != 2 { succeeds }
   claim (fails BadAlphabet(_)) == not is_good
   claim (fails NoTable.impossible(size)) == (is_good and (size == 2 or size == 6))
