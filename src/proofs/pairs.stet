@@ -146,6 +146,8 @@ proof fn steps_back(pairs: Pairs, bytes: [u8], at: Int, cursor: Cursor) {
   spec x = symbol_of(pairs.method.alphabet, bytes[at])
   spec y = symbol_of(pairs.method.alphabet, bytes[at + 1])
   next_is_entry(pairs, cursor, bytes[at], bytes[at + 1], backward)
+
+  // Going back over the pair finds the state that it was folded from.
   prove pairs.next(cursor, bytes.load_le16(at), backward)
     == state_before(pairs.method.rows, x, y, cursor / stride, rejected + 1) * stride
   one_more_byte(pairs.method, bytes, at)
