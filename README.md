@@ -62,21 +62,58 @@ bench/year.stet times a year of tickets, which is 60 million issued and 300 mill
 2.3 s. bench/main.stet times the searches, and tickets that all have one length.
 
 ## What's proved
+Tickets, for every checker and every length:
 - A valid ticket is no longer valid after one character is changed to any other byte, or two unequal
-  neighbours are swapped. That includes the check character, for every checker and every length
-  (proved.stet).
+  neighbours are swapped. That includes the check character (proved.stet).
 - `is_valid` gives the answer of a plain fold through the table, whichever path it takes.
-- `issue` succeeds exactly when the number is in the alphabet, and returns that number and one more
-  character, which make a valid ticket.
+- `issue` and `check_character` succeed exactly when the number is in the alphabet. `issue` returns
+  that number and what `check_character` returns, which make a valid ticket. Otherwise both give the
+  position of the first byte that isn't in the alphabet.
+- Those three calls never panic. `is_valid` and `check_character` never allocate, which the compiler
+  checks for native code but not for JavaScript.
+
+Tables:
 - `from_rows` accepts exactly the totally anti-symmetric quasigroups of up to 128 symbols, and
-  `from_weak_rows` exactly the weakly totally anti-symmetric ones.
-- A search says `impossible` for two and six symbols and for no others. Its only other failure is
-  `out_of_effort`.
-- `is_valid` and `check_character` never allocate, and `is_valid` never panics.
+  `from_weak_rows` exactly the weakly totally anti-symmetric ones. Neither they nor `with_table` ever
+  panic.
+- `Checker(…)` fails with `BadAlphabet` exactly when the alphabet is bad. Otherwise it and `find_table`
+  say `impossible` for two and six symbols and for no others. Their only other failure is
+  `out_of_effort`, and a size that has a formula never fails.
+- A search always ends. Each value that it tries in a cell counts as one step for each symbol. It never
+  goes over its work limit, and says `out_of_effort` only when the limit has no room for another try.
+  The work between tries, and the testing of the table that's found, aren't counted.
 
-The formulas and the backtracking aren't proved. Each table that they make is checked, on every call,
-by the test in `from_rows`, and a bad one would be a panic.
+In the whole package, no index is out of range, no sum overflows, and every loop ends.
 
-It's only tested that the search finds the tables above, stops at its limit, and gives the same table
-each time, and that no table exists for two or six symbols (by trying them all). The speeds are only
-measured, and the number of lookups is neither proved nor tested.
+`is_valid` reads the table of states at most once for each character. With up to 16 symbols, each of
+those reads needs one in a second array, so the total can be **more than one for each character**
+(see NOTES.md). It's exactly this:
+
+| Symbols | Ticket's length | Reads of both arrays |
+|-|-|-|
+| Over 16 | Any | One for each character |
+| Up to 16 | 6 to 12 | 12 |
+| Up to 16 | Any other | The length, rounded up to an even number |
+
+That counts the reads of the arrays that are made for folding (src/lookup.stet), and not those of the
+ticket itself. The lookups of `issue` and `check_character` aren't counted.
+
+## What's checked as it runs
+The formulas and the backtracking aren't proved to make good tables. Each table that they make is
+checked, on every call, by the test in `from_rows`, and a bad one would be a panic. So would a search
+that left a cell empty, or that tried everything and found nothing. So `Checker(…)` and `find_table`
+aren't proved never to panic, and what's said of their results is for the calls that don't.
+
+`stet add` reports six calls of `panic`. Besides those three, one can only stop a build, and two are
+proved never to be reached.
+
+## What's only tested
+- Every size with a formula gets a table, and so do 10 and 14. Of the sizes that run out of effort at
+  the default limit, the tests try 18 and 126.
+- Those tables never change, and nor does the least limit that finds one. That `Checker(…)` and
+  `find_table` pass on the search's table unchanged is proved.
+- No table exists for two or six symbols, which a test shows by trying them all. That one exists for
+  every other size is Damm's theorem, which we take on trust.
+- Which `Flaw` or `BadAlphabet` is reported, where it points, and the wording of the messages.
+
+The speeds, and the seconds that the default limit takes, are only measured.
