@@ -20,3 +20,9 @@ test "a number always gets the same ticket" {
 
   expect Checker(alphabet).issue(ticket.first_bytes(ticket.size - 1)) == ticket
 }
+
+// Fourteen symbols need more work than any other size that the default limit reaches.
+test "fourteen symbols get a checker when no limit is given" {
+  set_time_limit(120s)
+  expect Checker("0123456789ABCD").issue("9081726354412345") == "9081726354412345B"
+}

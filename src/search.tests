@@ -25,7 +25,9 @@ test "a formula needs no work" {
 }
 
 test "the limit doesn't change which table is found" {
-  expect find_table(10, 50_000).rows == find_table(10, default_work_limit).rows
+  set_time_limit(120s)
+  (size, work_limit) = each((10, 50_000), (10, 1 << 56), (14, 1 << 56))
+  expect find_table(size, work_limit).rows == find_table(size, default_work_limit).rows
 }
 
 // If a search needed more, a caller who had set a limit could no longer check their tickets.
