@@ -108,8 +108,9 @@ aren't proved never to panic, and what's said of their results is for the calls 
 proved never to be reached.
 
 ## What's only tested
-- Every size with a formula gets a table, and so do 10 and 14. Of the sizes that run out of effort at
-  the default limit, the tests try 18 and 126.
+- Every size with a formula gets a table, and so do 10 and 14. The tests run each of 18, 22… 126 out of
+  effort at small limits, and 18 and 126 at the default one. slow/every_size.stet, which is run by hand,
+  tries every size at the default limit.
 - Those tables never change, and nor does the least limit that finds one. That `Checker(…)` and
   `find_table` pass on the search's table unchanged is proved.
 - No table exists for two or six symbols, which a test shows by trying them all. That one exists for

@@ -14,7 +14,7 @@ test "two and six are impossible, whatever the limit" {
 }
 
 test "a search that reaches its limit doesn't say that the table is impossible" {
-  size = each(10, 14, 18, 126)
+  size = 4 * each(2..32) + 2  // 10, 14… 126, which are all the sizes that are searched for.
   work_limit = each(0, 1, 10_000)
   expect find_table(size, work_limit) fails NoTable.out_of_effort(size, work_limit)
 }
