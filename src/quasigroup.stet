@@ -41,6 +41,7 @@ Flaw is Shown {
 pub fn Table.from_rows(rows: [List<Int>]) -> Table fails Flaw {
   claim succeeds == is_totally_anti_symmetric(rows)
   claim if succeeds { result.rows == rows }
+  claim if fails Flaw(flaw) { flaw.is_in(rows) }
   claim never panics
 
   accepted = Table.from_weak_rows(rows)
@@ -58,6 +59,7 @@ pub fn Table.from_rows(rows: [List<Int>]) -> Table fails Flaw {
 pub fn Table.from_weak_rows(rows: [List<Int>]) -> Table fails Flaw {
   claim succeeds == is_weakly_anti_symmetric(rows)
   claim if succeeds { result.rows == rows }
+  claim if fails Flaw(flaw) { flaw.is_in(rows) }
   claim never panics
 
   test_shape(rows)
@@ -71,6 +73,7 @@ pub fn Table.size(self) -> Size { @rows.size }
 
 fn test_shape(rows: [List<Int>]) fails Flaw {
   claim succeeds == is_square(rows)
+  claim if fails Flaw(flaw) { flaw.is_in(rows) }
 
   if not 1 <= rows.size <= max_size { fail :bad_size(rows.size) }
   for x in 0..rows.size {
@@ -84,6 +87,7 @@ fn test_shape(rows: [List<Int>]) fails Flaw {
 fn test_repeats(rows: [List<Int>]) fails Flaw {
   proved require is_square(rows)
   claim succeeds == has_no_repeats(rows)
+  claim if fails Flaw(flaw) { flaw.is_in(rows) }
 
   for line in 0..rows.size {
     for x in 0..rows.size {
@@ -98,6 +102,7 @@ fn test_repeats(rows: [List<Int>]) fails Flaw {
 fn test_swaps(rows: [List<Int>]) fails Flaw {
   proved require is_square(rows)
   claim succeeds == catches_swaps(rows)
+  claim if fails Flaw(flaw) { flaw.is_in(rows) }
 
   for c in 0..rows.size {
     for x in 0..rows.size {
@@ -141,5 +146,27 @@ spec fn catches_swaps(rows: [List<Int>]) -> Bool {
     every x in 0..rows.size {
       every y in 0..x { rows[rows[c][x]][y] != rows[rows[c][y]][x] }
     }
+  }
+}
+
+// Whether the rows really have this flaw, at the place that it names.
+spec fn Flaw.is_in(self, rows: [List<Int>]) -> Bool {
+  size = rows.size
+  match self {
+    :bad_size(reported) => reported == size and not 1 <= size <= max_size
+    :not_square(row) => row < size and rows[row].size != size
+    :out_of_range(row, column) =>
+      row < size and column < rows[row].size and not 0 <= rows[row][column] < size
+    :repeat_in_row(row) => is_square(rows) and row < size and not every x in 0..size {
+      every y in 0..x { rows[row][x] != rows[row][y] }
+    }
+    :repeat_in_column(column) => is_square(rows) and column < size and not every x in 0..size {
+      every y in 0..x { rows[x][column] != rows[y][column] }
+    }
+    :misses_swap(c, x, y) =>
+      is_square(rows) and c < size and y < x < size and rows[rows[c][x]][y] == rows[rows[c][y]][x]
+
+    // This flaw's message says that the table is still weakly totally anti-symmetric.
+    :commutes(x, y) => is_weakly_anti_symmetric(rows) and y < x < size and rows[x][y] == rows[y][x]
   }
 }
