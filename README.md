@@ -76,7 +76,7 @@ Tables:
 - `from_rows` accepts exactly the totally anti-symmetric quasigroups of up to 128 symbols, and
   `from_weak_rows` exactly the weakly totally anti-symmetric ones. Neither they nor `with_table` ever
   panic.
-- A `Flaw` that they report is really in the rows, at the place that it names.
+- A `Flaw` or a `BadAlphabet` that's reported is really there, at the place that it names.
 - `Checker(…)` fails with `BadAlphabet` exactly when the alphabet is bad. Otherwise it and `find_table`
   say `impossible` for two and six symbols and for no others. Their only other failure is
   `out_of_effort`, and a size that has a formula never fails.
@@ -116,7 +116,6 @@ proved never to be reached.
   `find_table` pass on the search's table unchanged is proved.
 - No table exists for two or six symbols, which a test shows by trying them all. That one exists for
   every other size is Damm's theorem, which we take on trust.
-- Which `Flaw` is reported when there are several, which `BadAlphabet` is reported and where it points,
-  and the wording of the messages.
+- Which `Flaw` or `BadAlphabet` is reported when there are several, and the wording of the messages.
 
 The speeds, and the seconds that the default limit takes, are only measured.

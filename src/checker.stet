@@ -65,6 +65,7 @@ pub fn Checker.new(alphabet: Str, work_limit: Size = default_work_limit) -> Chec
 
   claim if is_good and size % 4 != 2 { succeeds }
   claim (fails BadAlphabet(_)) == not is_good
+  claim if fails BadAlphabet(problem) { problem.is_in(alphabet) }
   claim (fails NoTable.impossible(size)) == (is_good and (size == 2 or size == 6))
   claim if fails and is_good and size != 2 and size != 6 {
     fails NoTable.out_of_effort(size, work_limit)
@@ -84,6 +85,12 @@ pub fn Checker.with_table(alphabet: Str, take table: Table) -> Checker fails Bad
   claim succeeds == (is_alphabet(alphabet.bytes) and alphabet.size == (old table).size())
   claim if succeeds {
     result.alphabet == alphabet and result.table.rows == (old table).rows
+  }
+
+  claim if fails BadAlphabet(problem) {
+    problem.is_in(alphabet)
+      or (alphabet.size != (old table).size()
+        and problem == BadAlphabet.wrong_size(alphabet.size, (old table).size()))
   }
 
   claim never panics
@@ -205,6 +212,7 @@ fn Checker.fold(self, bytes: [u8]) -> u8 {
 fn test_alphabet(alphabet: [u8]) fails BadAlphabet {
   claim succeeds == is_alphabet(alphabet)
   claim if succeeds { alphabet.size <= max_size }
+  claim if fails BadAlphabet(problem) { problem.is_in(alphabet) }
 
   if alphabet.is_empty() { fail :empty }
   for at, character in alphabet {
@@ -217,6 +225,16 @@ fn test_alphabet(alphabet: [u8]) fails BadAlphabet {
 }
 
 // The definitions that the claims use.
+
+// Whether the alphabet really has this fault, at the place that it names.
+spec fn BadAlphabet.is_in(self, alphabet: [u8]) -> Bool {
+  match self {
+    :empty => alphabet.is_empty()
+    :not_ascii(at) => at < alphabet.size and alphabet[at] > 127
+    :repeated(at) => at < alphabet.size and alphabet[..at].has(alphabet[at])
+    :wrong_size(_, _) => false  // That depends on the table too.
+  }
+}
 
 spec fn Folder.method(self) -> Method {
   match self {
