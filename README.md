@@ -29,12 +29,22 @@ demo/main.stet is a longer example. Build it with `stet build demo/main.stet -o 
 | `Checker.with_table(alphabet, table)` | Uses a table that you already have. |
 
 An alphabet is a string of 1 to 128 distinct ASCII characters, whose order matters. Tickets are taken
-exactly as typed, so trim spaces or change case first if you want to allow those. A dropped or extra
-character isn't always caught: with the tables found here, a leading 0 (the alphabet's first
-character) never is. So check the ticket's length too.
+exactly as typed, so trim spaces or change case first if you want to allow those.
 
 The table found for ten digits isn't the one that's usually published. To match other software, give
-its table to `Table.from_weak_rows`.
+its table to `Table.from_weak_rows`. Going the other way takes care: software that uses the fold's last
+state as the check character needs a table whose diagonal is all 0, and the one for ten digits here
+isn't like that.
+
+## Slips that can be missed
+Only one changed character, or one swap of neighbours, is always caught. With the tables found here:
+- An extra 0 (the alphabet's first character) at either end is never caught, so 0407213 and 4072130 are
+  as valid as 407213. Other extra or dropped characters are sometimes missed. So give your tickets one
+  length if you can, and check it too.
+- With an odd number of symbols, such as "0123456789X", three more slips are never caught: a doubled
+  character typed as another (41172X and 42272X), a doubled character left out (472X), and a swap across
+  one character (40721X and 70421X). Ten symbols miss about one in ten of those, and twelve about one in
+  five.
 
 ## Which alphabets have a table
 | Symbols | Result | Time |

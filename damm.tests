@@ -26,3 +26,8 @@ test "fourteen symbols get a checker when no limit is given" {
   set_time_limit(120s)
   expect Checker("0123456789ABCD").issue("9081726354412345") == "9081726354412345B"
 }
+
+test "the slips that the README warns of are missed" {
+  expect Checker("0123456789").is_valid(each("407213", "0407213", "4072130"))
+  expect Checker("0123456789X").is_valid(each("41172X", "42272X", "472X", "40721X", "70421X"))
+}
