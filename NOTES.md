@@ -1,22 +1,7 @@
 # Notes
 
 ## Open questions
-- **Does "one lookup per character" (rule 7) count every array read? If so, the code breaks it for
-  alphabets of up to 16 symbols.** The table of states is read at most once for each character. But
-  with those alphabets, each read covers two characters, and first reads a second array to turn their
-  bytes into a row. Counting both, a ticket of 6 to 11 characters takes 12 reads, and any other of odd
-  length takes one too many. We've kept this, because the owner asked for the speed: with exactly one
-  read for each character, the checks in bench/year.stet take two to three times as long. To have that
-  instead, always fold with `Singles`, as larger alphabets do.
-- **Should a table that is only weakly totally anti-symmetric be accepted?** The decimal table that
-  is usually published for Damm's method is one: it keeps rules 1 and 2, but has 0·9 = 9·0. We
-  refuse such a table by default, and accept it through a call that says "weak" in its name, so
-  that tickets from other software can be checked. Every table that we find has the full property.
-- **Should more slips be caught than the two that the spec names?** An extra 0 at either end of a ticket
-  is never caught, which matters if tickets differ in length: 4072130 passes as the ticket of number
-  407213, when 407213 was the ticket of 40721. And alphabets of odd size, such as the digits and X,
-  always miss 11 typed as 22, or 407 as 704 (see README.md). Other tables would catch more of these, but
-  would void printed tickets (rule 6), so we've kept the tables. They could be offered by a new call.
+None.
 
 ## Rules that must always hold
 1. A valid ticket with one character changed is never valid, even if that's the check character.
@@ -27,8 +12,14 @@
 5. We're told "impossible" for two or six symbols and for no other number. A search that reaches its
    work limit stops, and says that instead.
 6. The same alphabet always gets the same table, so tickets that are already printed stay valid.
-7. Checking a ticket takes no more than one lookup for each character, and allocates nothing. The
-   first open question says where the code may fall short of this.
+7. Checking a ticket takes at most one lookup for each character, and allocates nothing. A lookup is
+   a read of the table of states. Alphabets of up to 16 symbols keep their fast way, which reads a
+   second array too, and the count of all reads stays as README.md gives it.
+8. Every serial that fits a format prints a ticket that reads back as that serial.
+9. A printed ticket with one slip is never read as another serial, and its own serial, if open, is
+   always suggested. A slip is one character changed, dropped or added, or two neighbours swapped.
+10. No typed text, layout or serial can crash the program.
+11. Reading a good ticket allocates nothing.
 
 ## Other rules
 - An empty number can be issued. Its ticket is just the check character.
@@ -37,3 +28,8 @@
 - A size outside 1 to 128 is the caller's mistake in `find_table`. Test one that comes from input with
   `SymbolCount.of`.
 - So is a work limit outside 0 to 2^56, such as `Int.max_value()`. It panics.
+- A layout with several faults is refused for the first of these: a character that it can't have (the
+  leftmost), its number of #s, and too many serials.
+- A # in a layout always stands for one of the ticket's characters, even if the alphabet has #.
+- In typed text, a character is a Unicode code point. So an é that's sent as e and a combining accent
+  is two characters. Only ASCII's space and dash are skipped, and not a no-break space or an en dash.

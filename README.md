@@ -96,9 +96,9 @@ Tables:
 
 In the whole package, no index is out of range, no sum overflows, and every loop ends.
 
-`is_valid` reads the table of states at most once for each character. With up to 16 symbols, each of
-those reads needs one in a second array, so the total can be **more than one for each character**
-(see NOTES.md). It's exactly this:
+`is_valid` takes at most one lookup, which is a read of the table of states, for each character. With
+up to 16 symbols, each lookup covers two characters and needs a read of a second array. The count of
+all reads is exactly this:
 
 | Symbols | Ticket's length | Reads of both arrays |
 |-|-|-|

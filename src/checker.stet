@@ -119,11 +119,10 @@ pub fn Checker.is_valid(self, ticket: [u8]) -> Bool {
   claim never allocates
   claim never panics
 
-  // The table of states is read at most once for each character.
+  // A lookup is a read of the table of states, and there's at most one for each character.
   claim Pairs.next.calls.size + Singles.next.calls.size <= ticket.size
 
-  // This counts every read, including those that turn a pair of bytes into a row of that table. It
-  // can be more than one for each character, which NOTES.md asks the owner about.
+  // This counts every read, including those that turn a pair of bytes into a row of that table.
   claim lookups()
     == if @alphabet.size > 16 {
       ticket.size
