@@ -8,12 +8,16 @@ must terminate
 
 import ./src/backtrack { values_tried }
 import ./src/checker
+import ./src/format
 import ./src/quasigroup
 import ./src/search
 
 pub type Checker = checker.Checker
 pub type BadAlphabet = checker.BadAlphabet
 pub type NotInAlphabet = checker.NotInAlphabet
+
+pub type Format = format.Format
+pub type BadLayout = format.BadLayout
 
 pub type Table = quasigroup.Table
 pub type Flaw = quasigroup.Flaw

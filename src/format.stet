@@ -1,0 +1,67 @@
+// Prints serials as tickets of one length, and reads them back.
+
+import ./checker { Checker }
+import ./quasigroup { SymbolCount }
+
+const min_length = 2
+const max_length = 16
+const max_serial_count = 1_000_000_000_000_000
+
+type Length = Int where min_length <= it <= max_length
+
+pub type Format {
+  pub readonly checker: Checker,
+  pub readonly layout: Text,
+  pub readonly length: Length,      // A ticket's characters, including the check character.
+  pub readonly serial_count: Size,  // The serials that fit go from 0 to one less than this.
+}
+
+// `at` counts characters from 0.
+pub type BadLayout =
+  | unknown_character(at: Size)
+  | separator_in_alphabet(at: Size)
+  | wrong_length(found: Size)
+  | too_many_serials
+
+BadLayout is Shown {
+  fn text(self) -> Text {
+    match self {
+      :unknown_character(at) => "the layout's character at position {at} isn't #, a space or a dash"
+      :separator_in_alphabet(at) => "the layout's space or dash at position {at} is in the alphabet"
+      :wrong_length(found) =>
+        "a layout has from {min_length} to {max_length} #s, and this one has {found}"
+      :too_many_serials => "the layout would hold more than 10^15 serials"
+    }
+  }
+}
+
+// In a layout such as "###-###", each # stands for one of the ticket's characters, and the last is
+// the check character. Spaces and dashes are printed as they stand.
+pub fn Format.new(take checker: Checker, layout: Str) -> Format fails BadLayout {
+  test_layout_characters(layout, checker.alphabet)
+  found = layout.bytes.count(byte => byte == '#')
+  length = Length.of(found) else fail :wrong_length(found)
+  serial_count = count_serials(checker.alphabet.size, length - 1) else fail :too_many_serials
+  Format { checker, layout, length, serial_count }
+}
+
+fn test_layout_characters(layout: [u8], alphabet: [u8]) fails BadLayout {
+  for at, byte in layout {
+    if byte == '#' { continue }
+    if byte != ' ' and byte != '-' { fail :unknown_character(at) }
+
+    // Reading couldn't tell this from one of the ticket's own characters.
+    if alphabet.has(byte) { fail :separator_in_alphabet(at) }
+  }
+}
+
+// Returns how many numbers have this many digits, or none if that's more than a format may hold.
+fn count_serials(base: SymbolCount, digits: Size) -> Size? {
+  var count = 1
+  for _ in 0..digits {
+    count *= base
+    if count > max_serial_count { return none }
+  }
+
+  count
+}
