@@ -18,6 +18,7 @@ pub type NotInAlphabet = checker.NotInAlphabet
 
 pub type Format = format.Format
 pub type BadLayout = format.BadLayout
+pub type BadSerial = format.BadSerial
 
 pub type Table = quasigroup.Table
 pub type Flaw = quasigroup.Flaw

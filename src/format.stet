@@ -1,6 +1,7 @@
 // Prints serials as tickets of one length, and reads them back.
 
 import ./checker { Checker }
+import ./numerals { spell }
 import ./quasigroup { SymbolCount }
 
 const min_length = 2
@@ -35,6 +36,12 @@ BadLayout is Shown {
   }
 }
 
+pub data BadSerial { serial: Int, serial_count: Size }
+
+BadSerial is Shown {
+  fn text(self) -> Text { "serial {@serial} isn't from 0 to {@serial_count - 1}" }
+}
+
 // In a layout such as "###-###", each # stands for one of the ticket's characters, and the last is
 // the check character. Spaces and dashes are printed as they stand.
 pub fn Format.new(take checker: Checker, layout: Str) -> Format fails BadLayout {
@@ -43,6 +50,34 @@ pub fn Format.new(take checker: Checker, layout: Str) -> Format fails BadLayout 
   length = Length.of(found) else fail :wrong_length(found)
   serial_count = count_serials(checker.alphabet.size, length - 1) else fail :too_many_serials
   Format { checker, layout, length, serial_count }
+}
+
+// Returns the serial's ticket, in the layout.
+pub fn Format.print(self, serial: Int) -> Text fails BadSerial {
+  if not @fits(serial) { fail BadSerial { serial, serial_count: @serial_count } }
+
+  characters = @characters_of(serial)
+  var ticket = List<Ascii>(), used = 0
+  for byte in @layout.bytes {
+    if byte == '#' {
+      ticket.push(Ascii(characters[used]))
+      used += 1
+    } else {
+      ticket.push(Ascii(byte))
+    }
+  }
+
+  Text.of(ticket)
+}
+
+fn Format.fits(self, serial: Int) -> Bool { 0 <= serial < @serial_count }
+
+// Returns what goes in place of the #s: the serial's digits, and then their check character.
+fn Format.characters_of(self, serial: Size) -> List<u8> {
+  var characters = spell(@checker.alphabet, serial, @length - 1)
+  last = @checker.check_character(characters) catch _ { never }
+  characters.push(u8(Int(last)))
+  characters
 }
 
 fn test_layout_characters(layout: [u8], alphabet: [u8]) fails BadLayout {
