@@ -19,6 +19,7 @@ pub type NotInAlphabet = checker.NotInAlphabet
 pub type Format = format.Format
 pub type BadLayout = format.BadLayout
 pub type BadSerial = format.BadSerial
+pub type BadTicket = format.BadTicket
 
 pub type Table = quasigroup.Table
 pub type Flaw = quasigroup.Flaw

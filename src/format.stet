@@ -3,6 +3,7 @@
 import ./checker { Checker }
 import ./numerals { spell }
 import ./quasigroup { SymbolCount }
+import ./typing { Meaning, meanings_in }
 
 const min_length = 2
 const max_length = 16
@@ -15,6 +16,7 @@ pub type Format {
   pub readonly layout: Text,
   pub readonly length: Length,      // A ticket's characters, including the check character.
   pub readonly serial_count: Size,  // The serials that fit go from 0 to one less than this.
+  meanings: [Meaning; 256],         // By typed byte.
 }
 
 // `at` counts characters from 0.
@@ -42,6 +44,23 @@ BadSerial is Shown {
   fn text(self) -> Text { "serial {@serial} isn't from 0 to {@serial_count - 1}" }
 }
 
+// `at` counts from 0 in the text as it was typed, and `found` leaves out what was skipped.
+pub type BadTicket =
+  | not_in_alphabet(at: Size)
+  | wrong_length(found: Size, wanted: Size)
+  | wrong_check_character
+
+BadTicket is Shown {
+  fn text(self) -> Text {
+    match self {
+      :not_in_alphabet(at) =>
+        "the character at position {at}, counting from 0, isn't in the alphabet"
+      :wrong_length(found, wanted) => "a ticket has {wanted} characters, and this one has {found}"
+      :wrong_check_character => "the check character doesn't match"
+    }
+  }
+}
+
 // In a layout such as "###-###", each # stands for one of the ticket's characters, and the last is
 // the check character. Spaces and dashes are printed as they stand.
 pub fn Format.new(take checker: Checker, layout: Str) -> Format fails BadLayout {
@@ -49,7 +68,8 @@ pub fn Format.new(take checker: Checker, layout: Str) -> Format fails BadLayout 
   found = layout.bytes.count(byte => byte == '#')
   length = Length.of(found) else fail :wrong_length(found)
   serial_count = count_serials(checker.alphabet.size, length - 1) else fail :too_many_serials
-  Format { checker, layout, length, serial_count }
+  meanings = meanings_in(checker.alphabet)
+  Format { checker, layout, length, serial_count, meanings }
 }
 
 // Returns the serial's ticket, in the layout.
@@ -68,6 +88,31 @@ pub fn Format.print(self, serial: Int) -> Text fails BadSerial {
   }
 
   Text.of(ticket)
+}
+
+// Returns the serial of a typed ticket. Spaces, dashes, tabs and line ends are skipped, and a
+// letter may be in the other case, unless the alphabet has the character that was typed.
+pub fn Format.read(self, typed: Str) -> Size fails BadTicket {
+  claim never allocates
+
+  alphabet = @checker.alphabet.bytes
+  var characters = [u8(0); max_length], found = 0, serial = 0
+  for at, byte in typed.bytes {
+    match @meanings[byte] {
+      :skipped => {}
+      // Everything before this is ASCII, so `at` counts characters as well as bytes.
+      :foreign => fail :not_in_alphabet(at)
+      :symbol(x) => {
+        if found < @length { characters[found] = alphabet[x] }
+        if found < @length - 1 { serial = serial * alphabet.size + x }
+        found += 1
+      }
+    }
+  }
+
+  if found != @length { fail :wrong_length(found, @length) }
+  if not @checker.is_valid(characters[..found]) { fail :wrong_check_character }
+  serial
 }
 
 fn Format.fits(self, serial: Int) -> Bool { 0 <= serial < @serial_count }

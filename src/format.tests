@@ -79,3 +79,50 @@ test "a serial that's negative or doesn't fit is refused" {
 }
 
 expect "{BadSerial { serial: -1, serial_count: 100_000 }}" == "serial -1 isn't from 0 to 99999"
+
+test "a ticket is read, whatever is skipped in it" {
+  expect desk().read(each("407-213", "407213", " 40 72 13\r\n", "\t4-0--7213-")) == 40721
+  expect desk().read("123-456") == 12345
+  expect format_of(digits, "#".repeat(16)).read("9999999999999998") == 999_999_999_999_999
+}
+
+test "a refused ticket gets the first reason that applies" {
+  (typed, reason) = each(
+    ("4072130", BadTicket.wrong_length(7, 6)),
+    ("0407213", BadTicket.wrong_length(7, 6)),
+    ("40721", BadTicket.wrong_length(5, 6)),
+    ("", BadTicket.wrong_length(0, 6)),
+    ("9999999999-9999999999-9999999999", BadTicket.wrong_length(30, 6)),
+    ("470-213", BadTicket.wrong_check_character),
+    ("4O7-21", BadTicket.not_in_alphabet(1)),
+    ("40-7é213", BadTicket.not_in_alphabet(4)),
+    ("407–213", BadTicket.not_in_alphabet(3)),
+    ("9999999999-9999999999?!", BadTicket.not_in_alphabet(21)),
+  )
+
+  expect desk().read(typed) fails reason
+}
+
+test "a letter is read in its other case, unless the alphabet has it" {
+  expect format_of(hex, "## ###").read(each("BE EF7", "be-ef7")) == 48879
+  expect format_of("0123456789abcdef", "## ###").read("BE ef7") == 48879
+  expect format_of("abAB", "####").read("bABb") == 27
+  expect format_of("abAB", "####").read("BABb") fails :wrong_check_character
+
+  // These differ from the alphabet's characters as two cases do, but they aren't letters.
+  expect format_of("@[0", "##").read(each("``", "\{\{")) fails :not_in_alphabet(0)
+}
+
+test "what's in the alphabet isn't skipped" {
+  format = format_of("0123456789-", "### ###")
+  expect format.print(10).starts_with("000 0-")
+  expect format.read(format.print(10)) == 10
+  expect format.read(format.print(10) + "-") fails :wrong_length(7, 6)
+}
+
+test "a refused ticket's message says what's wrong" {
+  expect "{BadTicket.not_in_alphabet(1)}"
+    == "the character at position 1, counting from 0, isn't in the alphabet"
+  expect "{BadTicket.wrong_length(7, 6)}" == "a ticket has 6 characters, and this one has 7"
+  expect "{BadTicket.wrong_check_character}" == "the check character doesn't match"
+}
