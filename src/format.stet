@@ -3,6 +3,7 @@
 import ./checker { Checker }
 import ./numerals { spell }
 import ./quasigroup { SymbolCount }
+import ./slips { is_within_a_slip }
 import ./typing { Meaning, meanings_in }
 
 const min_length = 2
@@ -113,6 +114,35 @@ pub fn Format.read(self, typed: Str) -> Size fails BadTicket {
   if found != @length { fail :wrong_length(found, @length) }
   if not @checker.is_valid(characters[..found]) { fail :wrong_check_character }
   serial
+}
+
+// Returns the open serials whose tickets are within one slip of what was typed, smallest first and
+// each once. It skips and changes case as `read` does, and ignores serials that don't fit.
+pub fn Format.suggest(self, typed: Str, open: [Int]) -> List<Int> {
+  characters = @characters_in(typed) else return []
+  var serials = open.filter(serial => {
+    @fits(serial) and is_within_a_slip(characters, @characters_of(serial))
+  })
+
+  serials.sort()
+  serials.dedup()
+  serials
+}
+
+// Returns the typed characters that count, or none as soon as they're too many for one slip.
+fn Format.characters_in(self, typed: [u8]) -> List<u8>? {
+  var characters = List<u8>()
+  for byte in typed {
+    match @meanings[byte] {
+      :skipped => {}
+      :foreign => characters.push(byte)
+      :symbol(x) => characters.push(@checker.alphabet[x])
+    }
+
+    if characters.size > @length + 1 { return none }
+  }
+
+  characters
 }
 
 fn Format.fits(self, serial: Int) -> Bool { 0 <= serial < @serial_count }

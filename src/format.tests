@@ -126,3 +126,33 @@ test "a refused ticket's message says what's wrong" {
   expect "{BadTicket.wrong_length(7, 6)}" == "a ticket has 6 characters, and this one has 7"
   expect "{BadTicket.wrong_check_character}" == "the check character doesn't match"
 }
+
+test "the open tickets within one slip are suggested" {
+  (typed, serials): (Str, List<Int>) = each(
+    ("470-213", [40721]),
+    ("407-2é3", [40721]),
+    ("407-213", [40721]),
+    ("407-214", [40721, 40725, 40771]),
+    ("407-231", [40703, 40720, 40721, 40723, 40732]),
+    ("40713", [40713, 40715, 40721]),
+    ("4072130", [40713, 40721]),
+    ("407🧺213", [40721]),
+    ("123-456", []),
+    ("40721300", []),
+    ("407-éé3", []),
+    ("", []),
+  )
+
+  expect desk().suggest(typed, List.filled_by(100, i => 40700 + i)) == serials
+}
+
+test "open serials may be in any order, repeat, or not fit" {
+  expect desk().suggest("407-214", [40771, -1, 40721, 140721, 40721]) == [40721, 40771]
+  expect desk().suggest("000-000", [Int.min_value(), 100_000, Int.max_value()]).is_empty()
+  expect desk().suggest("407-214", []).is_empty()
+}
+
+test "suggesting skips and changes case as reading does" {
+  expect format_of(hex, "## ###").suggest("\teb-ef7\r\n", [48879]) == [48879]
+  expect format_of("abAB", "####").suggest("BABB", [27]).is_empty()
+}
