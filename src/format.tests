@@ -1,3 +1,7 @@
+import random
+import ./plain
+import ./quasigroup { Table }
+
 const digits = "0123456789"
 const hex = "0123456789ABCDEF"
 
@@ -155,4 +159,109 @@ test "open serials may be in any order, repeat, or not fit" {
 test "suggesting skips and changes case as reading does" {
   expect format_of(hex, "## ###").suggest("\teb-ef7\r\n", [48879]) == [48879]
   expect format_of("abAB", "####").suggest("BABB", [27]).is_empty()
+}
+
+// In the table for "a#Z", 0·0 isn't 0, and the published one is weak.
+fn any_format() -> Format {
+  match each(0..8) {
+    0 => desk()
+    1 => format_of(digits, "####-####-####-####")
+    2 => format_of(hex, "- ## ### ")
+    3 => format_of("abAB-\tc", "## ##")
+    4 => format_of("x", "#-##")
+    5 => format_of(all_ascii(), "########")
+    6 => Format(Checker.with_table("a#Z", Table.from_rows([[1, 2, 0], [0, 1, 2], [2, 0, 1]])), "##")
+    else => Format(Checker.with_table(digits, Table.from_weak_rows(plain.published_rows)), "## ##")
+  }
+}
+
+fn Format.model(self) -> plain.Format {
+  plain.Format { alphabet: @checker.alphabet, rows: @checker.table.rows, layout: @layout }
+}
+
+fn Format.reading(self, typed: Str) -> plain.Reading {
+  plain.Reading.serial(@read(typed)) catch reason {
+    match reason {
+      :not_in_alphabet(at) => :foreign_at(at)
+      :wrong_length(found, wanted) => :length(found, wanted)
+      :wrong_check_character => :mismatch
+    }
+  }
+}
+
+fn expect_plain_answers(format: Format, typed: Str, open: [Int]) {
+  model = format.model()
+  expect format.reading(typed) == model.read(typed)
+  expect format.suggest(typed, open) == model.suggest(typed, open)
+}
+
+test "every serial of the desk's format reads back" {
+  format = desk()
+  for serial in 0..100_000 { expect format.read(format.print(serial)) == serial }
+}
+
+test "any serial gets the plain ticket, which reads back" (number: Int) {
+  format = any_format()
+  for serial in [number, number.floor_mod(format.serial_count), format.serial_count] {
+    if format.model().print(serial) is some(ticket) {
+      expect format.print(serial) == ticket and format.read(ticket) == serial
+    } else {
+      expect format.print(serial) fails BadSerial { .. }
+    }
+  }
+}
+
+test "a printed ticket with one slip is never misread, and is always suggested" {
+  format = any_format()
+  var rng = random.new(1)
+  for serial in [0, format.serial_count - 1]
+      + List.filled_by(20, _ => rng.below(format.serial_count)) {
+    keys = (format.checker.alphabet + "aAbBzZ -\té🧺").char_list()
+    for slip in plain.slips_of(format.print(serial).char_list(), keys) {
+      typed = plain.text_of(slip)
+      if format.reading(typed) is :serial(other) { expect other == serial }
+      expect format.suggest(typed, [serial]) == [serial]
+    }
+  }
+}
+
+test "every short text gets the plain answers" {
+  set_time_limit(120s)
+  format = format_of("aBb", "#-##")
+  keys = "aABb-é".char_list()
+  for size in 0..=5 {
+    for code in 0..keys.size.pow(size) {
+      typed = List.filled_by(size, at => keys[code / keys.size.pow(at) % keys.size])
+      expect_plain_answers(format, plain.text_of(typed), List.filled_by(11, i => 9 - i))
+    }
+  }
+}
+
+test "every character up to U+017F gets the plain answers" {
+  format = any_format()
+  ticket = format.print(0).trim_chars(ascii_set(" -"))
+  for code in 0..0x180 {
+    key = Char.of(u32(code)) else panic("that's a character")
+    expect_plain_answers(format, "{key}{ticket}", [0])
+    expect_plain_answers(format, "{key}{ticket.last_bytes(ticket.size - 1)}", [0])
+  }
+}
+
+// A ticket's neighbours are open too, and the text is that ticket with some of it typed over.
+test "generated text gets the plain answers" (
+  number: Int,
+  others: List<Int>,
+  from: u8,
+  size: u8,
+  text: Text,
+) {
+  format = any_format()
+  serial = number.floor_mod(format.serial_count)
+  ticket = format.print(serial)
+  before = ticket.first_bytes(Int(from) % (ticket.size + 1))
+  after = ticket.last_bytes(max(ticket.size - before.size - Int(size) % 3, 0))
+  open = others.first_items(4) + [serial + 1, serial, serial - 1, serial]
+  for typed in [text, before + text.first_bytes(4) + after, before + after] {
+    expect_plain_answers(format, typed, open)
+  }
 }

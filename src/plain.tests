@@ -45,3 +45,89 @@ pub fn is_valid(alphabet: [u8], rows: [List<Int>], ticket: [u8]) -> Bool {
 pub fn check_character(alphabet: [u8], rows: [List<Int>], number: [u8]) -> u8? {
   alphabet[try alphabet.find_where(last => is_valid(alphabet, rows, concat([number, [last]])))]
 }
+
+// A ticket format. It works on Unicode characters, where the package works on bytes.
+pub data Format { alphabet: Text, rows: List<List<Int>>, layout: Text }
+
+pub fn Format.length(self) -> Int { @layout.count("#") }
+
+// Returns what goes in place of the #s, or none if the serial doesn't fit.
+pub fn Format.characters_of(self, serial: Int) -> List<Char>? {
+  base = @alphabet.size
+  if not 0 <= serial < base.pow(@length() - 1) { return none }
+
+  number =
+    List.filled_by(@length() - 1, place => @alphabet[serial / base.pow(place) % base]).reversed()
+  last = check_character(@alphabet, @rows, number) else panic("a number has a check character")
+  (number + [last]).map(byte => Char(byte))
+}
+
+pub fn Format.print(self, serial: Int) -> Text? {
+  var left = try @characters_of(serial)
+  text_of(@layout.char_list().map(c => if c == '#' { left.remove(0) } else { c }))
+}
+
+// Returns what's left after skipping and changing case, with the position that each was typed at.
+pub fn Format.characters_in(self, typed: Str) -> List<(Int, Char)> {
+  alphabet = @alphabet.char_list()
+  upper = "ABCDEFGHIJKLMNOPQRSTUVWXYZ".char_list()
+  lower = "abcdefghijklmnopqrstuvwxyz".char_list()
+
+  var left = List<(Int, Char)>()
+  for at, c in typed.char_list() {
+    other_case = (upper + lower).find(c).map(i => (lower + upper)[i]) else c
+    if alphabet.has(c) {
+      left.push((at, c))
+    } else if not " -\t\r\n".char_list().has(c) {
+      left.push((at, if alphabet.has(other_case) { other_case } else { c }))
+    }
+  }
+
+  left
+}
+
+pub type Reading = serial(Int) | foreign_at(Int) | length(found: Int, wanted: Int) | mismatch
+
+pub fn Format.read(self, typed: Str) -> Reading {
+  left = @characters_in(typed)
+  for (at, c) in left {
+    if not @alphabet.char_list().has(c) { return :foreign_at(at) }
+  }
+
+  if left.size != @length() { return :length(left.size, @length()) }
+  ticket = text_of(left.map(((_, c)) => c)).into_bytes()
+  if not is_valid(@alphabet, @rows, ticket) { return :mismatch }
+
+  var serial = 0
+  for place, byte in ticket[..ticket.size - 1].reversed() {
+    serial += @alphabet.size.pow(place) * (@alphabet.bytes.find(byte) else panic("it's valid"))
+  }
+
+  :serial(serial)
+}
+
+pub fn Format.suggest(self, typed: Str, open: [Int]) -> List<Int> {
+  left = @characters_in(typed).map(((_, c)) => c)
+  Set.of(open).keys().sorted().filter(serial => {
+    @characters_of(serial) is some(ticket) and (left == ticket or slips_of(ticket, left).has(left))
+  })
+}
+
+// Returns everything that one slip can make of a ticket, if a wrong key is one of `keys`.
+pub fn slips_of(ticket: [Char], keys: [Char]) -> List<List<Char>> {
+  var slips = List<List<Char>>()
+  for at in 0..=ticket.size {
+    (before, after) = (copy ticket[..at], ticket[at..])
+    for key in keys { slips.push(before + [key] + after) }
+    if after.size >= 1 {
+      slips.push(before + after[1..])
+      for key in keys { slips.push(before + [key] + after[1..]) }
+    }
+
+    if after.size >= 2 { slips.push(before + [after[1], after[0]] + after[2..]) }
+  }
+
+  slips
+}
+
+pub fn text_of(characters: [Char]) -> Text { characters.map(c => "{c}").join("") }
