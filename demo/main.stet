@@ -1,17 +1,27 @@
-// A laundry's front desk: it prints a ticket, and later checks what the clerk types.
-import damm { Checker }
+// A laundry's front desk: it prints a ticket, and later reads what the clerk types.
+import damm { Checker, Format }
 
 fn main() {
-  // Make the checker once, and keep it.
-  checker = Checker("0123456789")
+  // Make the format once, and keep it.
+  format = Format(Checker("0123456789"), "###-###")
+  Console.print("Printed ticket {format.print(40721)}, one of {format.serial_count}")
 
-  ticket = checker.issue("40721")
-  Console.print("Printed ticket {ticket}")
-
-  for typed in [ticket, "407913", "470213", "407231", "4O7213"] {
-    Console.print("{typed}: {if checker.is_valid(typed) { "ok" } else { "please type it again" }}")
+  open = [40771, 40721, 40713, 40725]
+  for typed in ["407-213", " 40 72 13", "470-213", "407-214", "4072130", "4O7-213", "555-555"] {
+    Console.print("{typed}: {answer(format, typed, open)}")
   }
 
   // Not every alphabet has a table.
   _ = Checker("ABCDEF") catch problem { Console.print("ABCDEF: {problem}") }
+}
+
+fn answer(format: Format, typed: Str, open: [Int]) -> Text {
+  serial = format.read(typed) catch reason {
+    // Even one suggestion is only a guess, so the clerk chooses.
+    tickets = format.suggest(typed, open).map(meant => format.print(meant))
+    if tickets.is_empty() { return "{reason}. Please type it again." }
+    return "{reason}. Did you mean {tickets.join(" or ")}?"
+  }
+
+  "serial {serial}"
 }
