@@ -1,10 +1,10 @@
 // Prints serials as tickets of one length, and reads them back.
 
 import ./checker { Checker }
-import ./numerals { spell }
+import ./numerals { digits_of, spell, value_of }
 import ./quasigroup { SymbolCount }
 import ./slips { is_within_a_slip }
-import ./typing { Meaning, meanings_in }
+import ./typing { Meaning, is_foreign, kept, meanings_in }
 
 const min_length = 2
 const max_length = 16
@@ -19,6 +19,11 @@ pub type Format {
   pub readonly serial_count: Size,  // The serials that fit go from 0 to one less than this.
   meanings: [Meaning; 256],         // By typed byte.
 }
+  claim every byte in @layout.bytes { may_be_in_layout(byte, @checker.alphabet.bytes) }
+  claim @length == places_in(@layout.bytes)
+  claim @serial_count == @checker.alphabet.size.power(@length - 1)
+  claim @serial_count <= max_serial_count
+  claim every byte in 0..256 { @meanings[byte].is_of(u8(byte), @checker.alphabet.bytes) }
 
 // `at` counts characters from 0.
 pub type BadLayout =
@@ -65,6 +70,29 @@ BadTicket is Shown {
 // In a layout such as "###-###", each # stands for one of the ticket's characters, and the last is
 // the check character. Spaces and dashes are printed as they stand.
 pub fn Format.new(take checker: Checker, layout: Str) -> Format fails BadLayout {
+  spec alphabet = (old checker).alphabet.bytes
+  spec places = places_in(layout.bytes)
+  spec has_good_characters = every byte in layout.bytes { may_be_in_layout(byte, alphabet) }
+  spec has_good_length = has_good_characters and 2 <= places <= 16
+
+  claim succeeds == (has_good_length and alphabet.size.power(places - 1) <= 1_000_000_000_000_000)
+  claim if succeeds {
+    identical(result.checker, old checker) and result.layout == layout
+  }
+
+  claim if fails BadLayout(problem) {
+    match problem {
+      :unknown_character(at) =>
+        is_first_fault(layout.bytes, alphabet, at) and layout[at] is not ' ' | '-'
+      :separator_in_alphabet(at) =>
+        is_first_fault(layout.bytes, alphabet, at) and layout[at] is ' ' | '-'
+      :wrong_length(found) => has_good_characters and not has_good_length and found == places
+      :too_many_serials => has_good_length
+    }
+  }
+
+  claim never panics
+
   test_layout_characters(layout, checker.alphabet)
   found = layout.bytes.count(byte => byte == '#')
   length = Length.of(found) else fail :wrong_length(found)
@@ -75,11 +103,18 @@ pub fn Format.new(take checker: Checker, layout: Str) -> Format fails BadLayout 
 
 // Returns the serial's ticket, in the layout.
 pub fn Format.print(self, serial: Int) -> Text fails BadSerial {
+  claim succeeds == (0 <= serial < @serial_count)
+  claim if succeeds { result.bytes == laid_out(@layout.bytes, @ticket_of(serial)) }
+  claim never panics
+
   if not @fits(serial) { fail BadSerial { serial, serial_count: @serial_count } }
 
   characters = @characters_of(serial)
   var ticket = List<Ascii>(), used = 0
-  for byte in @layout.bytes {
+  for at, byte in @layout.bytes {
+    invariant used == places_in(@layout.bytes[..at])
+    invariant ticket == laid_out(@layout.bytes[..at], characters)
+
     if byte == '#' {
       ticket.push(Ascii(characters[used]))
       used += 1
@@ -94,11 +129,39 @@ pub fn Format.print(self, serial: Int) -> Text fails BadSerial {
 // Returns the serial of a typed ticket. Spaces, dashes, tabs and line ends are skipped, and a
 // letter may be in the other case, unless the alphabet has the character that was typed.
 pub fn Format.read(self, typed: Str) -> Size fails BadTicket {
+  spec left = kept(@checker.alphabet.bytes, typed.bytes)
+  spec has_no_foreign = every byte in typed.bytes { not is_foreign(@checker.alphabet.bytes, byte) }
+
+  claim succeeds == (has_no_foreign and @is_ticket(left))
+  claim if succeeds {
+    result == value_of(@checker.alphabet.bytes, left[..@length - 1])
+  }
+
+  claim if succeeds { result < @serial_count }
+  claim if fails BadTicket(reason) {
+    match reason {
+      :not_in_alphabet(at) => at < typed.size
+        and is_foreign(@checker.alphabet.bytes, typed[at])
+        and every earlier in 0..at { not is_foreign(@checker.alphabet.bytes, typed[earlier]) }
+      :wrong_length(found, wanted) =>
+        has_no_foreign and found == left.size and wanted == @length and found != wanted
+      :wrong_check_character => has_no_foreign and left.size == @length
+    }
+  }
+
   claim never allocates
+  claim never panics
 
   alphabet = @checker.alphabet.bytes
   var characters = [u8(0); max_length], found = 0, serial = 0
   for at, byte in typed.bytes {
+    invariant every earlier in 0..at { not is_foreign(alphabet, typed[earlier]) }
+    invariant found == kept(alphabet, typed.bytes[..at]).size
+    invariant characters[..min(found, @length)]
+      == kept(alphabet, typed.bytes[..at])[..min(found, @length)]
+    invariant serial == value_of(alphabet, characters[..min(found, @length - 1)])
+
+    proof power_grows_with_exponent(alphabet.size, found, @length - 1)
     match @meanings[byte] {
       :skipped => {}
       // Everything before this is ASCII, so `at` counts characters as well as bytes.
@@ -149,6 +212,8 @@ fn Format.fits(self, serial: Int) -> Bool { 0 <= serial < @serial_count }
 
 // Returns what goes in place of the #s: the serial's digits, and then their check character.
 fn Format.characters_of(self, serial: Size) -> List<u8> {
+  claim result == @ticket_of(serial)
+
   var characters = spell(@checker.alphabet, serial, @length - 1)
   last = @checker.check_character(characters) catch _ { never }
   characters.push(u8(Int(last)))
@@ -167,11 +232,56 @@ fn test_layout_characters(layout: [u8], alphabet: [u8]) fails BadLayout {
 
 // Returns how many numbers have this many digits, or none if that's more than a format may hold.
 fn count_serials(base: SymbolCount, digits: Size) -> Size? {
+  claim (result is none) == (Int(base).power(digits) > max_serial_count)
+  claim if result is some(count) { count == Int(base).power(digits) }
+
   var count = 1
-  for _ in 0..digits {
+  for done in 0..digits {
+    invariant count == Int(base).power(done) and count <= max_serial_count
+
+    proof power_grows_with_exponent(base, done + 1, digits)
     count *= base
     if count > max_serial_count { return none }
   }
 
   count
+}
+
+// The definitions that the claims use.
+
+spec fn places_in(layout: [u8]) -> Int { layout.count(byte => byte == '#') }
+
+spec fn may_be_in_layout(byte: u8, alphabet: [u8]) -> Bool {
+  byte == '#' or (byte is ' ' | '-' and not alphabet.has(byte))
+}
+
+spec fn is_first_fault(layout: [u8], alphabet: [u8], at: Int) -> Bool {
+  0 <= at < layout.size
+    and not may_be_in_layout(layout[at], alphabet)
+    and every earlier in 0..at { may_be_in_layout(layout[earlier], alphabet) }
+}
+
+// The layout, with its #s replaced by the characters in turn.
+spec fn laid_out(layout: [u8], characters: [u8]) -> [u8] {
+  last = layout.last() else return []
+  before = layout[..layout.size - 1]
+  laid_out(before, characters)
+    + [if last == '#' { characters.get(places_in(before)) else last } else { last }]
+}
+
+// Whether these are the characters of some serial's ticket.
+pub spec fn Format.is_ticket(self, characters: [u8]) -> Bool {
+  characters.size == @length and @checker.state_after(characters) == 0
+}
+
+// A serial's digits, and then the one character that makes them valid.
+pub spec fn Format.ticket_of(self, serial: Int) -> [u8] {
+  require serial >= 0
+  claim @is_ticket(result)
+
+  alphabet = @checker.alphabet.bytes
+  digits = digits_of(alphabet, serial, @length - 1)
+  row = @checker.table.rows[@checker.state_after(digits)]
+  pigeonhole_in_range(row, entry => entry, 0, row.size)
+  digits + [alphabet[row.find(0) else 0]]
 }

@@ -1,18 +1,24 @@
 // What each byte of a clerk's typing means.
 
-import ./quasigroup { Symbol }
+import ./quasigroup { Symbol, max_size }
 
 // A symbol is a position in the alphabet.
 pub type Meaning = symbol(Symbol) | skipped | foreign
 
 // Returns the meaning of every byte, so that typed text needs no search of the alphabet.
 pub fn meanings_in(alphabet: [u8]) -> [Meaning; 256] {
+  require alphabet.size <= max_size
+  claim every byte in 0..256 { result[byte].is_of(u8(byte), alphabet) }
+
   var meanings = [Meaning.foreign; 256]
   for byte in 0..256 { meanings[byte] = meaning_of(u8(byte), alphabet) }
   meanings
 }
 
 fn meaning_of(byte: u8, alphabet: [u8]) -> Meaning {
+  require alphabet.size <= max_size
+  claim result.is_of(byte, alphabet)
+
   if alphabet.find(byte) is some(x) { return :symbol(Symbol(x)) }
   if byte.is_letter() and alphabet.find(byte ^ 0x20) is some(x) { return :symbol(Symbol(x)) }
 
@@ -22,4 +28,54 @@ fn meaning_of(byte: u8, alphabet: [u8]) -> Meaning {
     0x80..=0xBF => :skipped
     else => :foreign
   }
+}
+
+// The definitions that the claims use.
+
+// What's left of typed text after skipping and changing case, with one byte for each character.
+pub spec fn kept(alphabet: [u8], typed: [u8]) -> [u8] {
+  claim result.size <= typed.size
+
+  last = typed.last() else return []
+  kept(alphabet, typed[..typed.size - 1])
+    + if is_skipped(alphabet, last) { [] } else { [read_as(alphabet, last)] }
+}
+
+pub spec fn is_skipped(alphabet: [u8], byte: u8) -> Bool {
+  not alphabet.has(byte) and (byte is ' ' | '-' | '\t' | '\r' | '\n' or is_continuation(byte))
+}
+
+pub spec fn is_continuation(byte: u8) -> Bool { 0x80 <= byte < 0xC0 }
+
+pub spec fn read_as(alphabet: [u8], byte: u8) -> u8 {
+  other_case = if 'A' <= byte <= 'Z' {
+    u8(byte + 32)
+  } else if 'a' <= byte <= 'z' {
+    u8(byte - 32)
+  } else {
+    byte
+  }
+
+  if not alphabet.has(byte) and alphabet.has(other_case) { other_case } else { byte }
+}
+
+pub spec fn is_foreign(alphabet: [u8], byte: u8) -> Bool {
+  not is_skipped(alphabet, byte) and not alphabet.has(read_as(alphabet, byte))
+}
+
+pub spec fn Meaning.is_of(self, byte: u8, alphabet: [u8]) -> Bool {
+  match self {
+    :symbol(x) =>
+      not is_skipped(alphabet, byte) and alphabet.find(read_as(alphabet, byte)) == some(Int(x))
+    :skipped => is_skipped(alphabet, byte)
+    :foreign => is_foreign(alphabet, byte)
+  }
+}
+
+pub proof fn kept_of_joined(alphabet: [u8], a: [u8], b: [u8]) {
+  decreases b.size
+
+  claim kept(alphabet, a + b) == kept(alphabet, a) + kept(alphabet, b)
+
+  if b.size > 0 { kept_of_joined(alphabet, a, b[..b.size - 1]) }
 }
