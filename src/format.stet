@@ -3,8 +3,8 @@
 import ./checker { Checker }
 import ./numerals { digits_of, spell, value_of }
 import ./quasigroup { SymbolCount }
-import ./slips { is_within_a_slip }
-import ./typing { Meaning, is_foreign, kept, meanings_in }
+import ./slips { is_near, is_within_a_slip }
+import ./typing { Meaning, is_foreign, kept, kept_of_joined, meanings_in }
 
 const min_length = 2
 const max_length = 16
@@ -182,6 +182,16 @@ pub fn Format.read(self, typed: Str) -> Size fails BadTicket {
 // Returns the open serials whose tickets are within one slip of what was typed, smallest first and
 // each once. It skips and changes case as `read` does, and ignores serials that don't fit.
 pub fn Format.suggest(self, typed: Str, open: [Int]) -> List<Int> {
+  spec left = kept(@checker.alphabet.bytes, typed.bytes)
+
+  claim every serial: Int {
+    result.has(serial)
+      == (open.has(serial) and 0 <= serial < @serial_count and is_near(left, @ticket_of(serial)))
+  }
+
+  claim every at in 1..result.size { result[at - 1] < result[at] }
+  claim never panics
+
   characters = @characters_in(typed) else return []
   var serials = open.filter(serial => {
     @fits(serial) and is_within_a_slip(characters, @characters_of(serial))
@@ -194,8 +204,17 @@ pub fn Format.suggest(self, typed: Str, open: [Int]) -> List<Int> {
 
 // Returns the typed characters that count, or none as soon as they're too many for one slip.
 fn Format.characters_in(self, typed: [u8]) -> List<u8>? {
+  spec left = kept(@checker.alphabet.bytes, typed)
+
+  claim (result is none) == (left.size > @length + 1)
+  claim if result is some(characters) { characters == left }
+
   var characters = List<u8>()
-  for byte in typed {
+  for at, byte in typed {
+    invariant characters == kept(@checker.alphabet.bytes, typed[..at])
+    invariant characters.size <= @length + 1
+
+    proof kept_of_joined(@checker.alphabet.bytes, typed[..at + 1], typed[at + 1..])
     match @meanings[byte] {
       :skipped => {}
       :foreign => characters.push(byte)

@@ -3,9 +3,20 @@
 // Whether they're the same, or differ by one character that's changed, dropped or added, or by two
 // neighbours that are swapped.
 pub fn is_within_a_slip(typed: [u8], ticket: [u8]) -> Bool {
+  claim result == is_near(typed, ticket)
+
   // If a slip explains the difference, then one does at the first place where they differ.
   var at = 0
   while at < typed.size and at < ticket.size and typed[at] == ticket[at] { at += 1 }
+
+  prove every slip in 0..=ticket.size {
+    if typed != ticket and is_slip_at(typed, ticket, slip) { is_slip_at(typed, ticket, at) }
+  } by {
+    slip_moves_to_first_difference(typed, ticket, slip, at)
+  }
+
+  spec has_slip = is_slip_at(typed, ticket, at)
+  prove is_near(typed, ticket) == (typed == ticket or has_slip)
 
   (got, wanted) = (typed[at..], ticket[at..])
   if got.is_empty() or wanted.is_empty() { return got.size + wanted.size <= 1 }
@@ -19,4 +30,34 @@ pub fn is_within_a_slip(typed: [u8], ticket: [u8]) -> Bool {
     and got[1] == wanted[0]
     and got[2..] == wanted[2..]
   is_changed or is_dropped or is_added or is_swapped
+}
+
+// The definitions that the claims use.
+
+pub spec fn is_near(typed: [u8], ticket: [u8]) -> Bool {
+  typed == ticket or any at in 0..=ticket.size { is_slip_at(typed, ticket, at) }
+}
+
+pub spec fn is_slip_at(typed: [u8], ticket: [u8], at: Int) -> Bool {
+  differ_only_at(typed, 1, ticket, 1, at)  // Changed.
+    or differ_only_at(typed, 0, ticket, 1, at)  // Dropped.
+    or differ_only_at(typed, 1, ticket, 0, at)  // Added.
+    or (differ_only_at(typed, 2, ticket, 2, at)
+      and typed[at] == ticket[at + 1]
+      and typed[at + 1] == ticket[at])
+}
+
+// Whether a and b are the same, apart from `in_a` and `in_b` of their items that start at `at`.
+pub spec fn differ_only_at(a: [u8], in_a: Int, b: [u8], in_b: Int, at: Int) -> Bool {
+  0 <= at <= at + in_a <= a.size
+    and at <= at + in_b <= b.size
+    and a[..at] == b[..at]
+    and a[at + in_a..] == b[at + in_b..]
+}
+
+proof fn slip_moves_to_first_difference(typed: [u8], ticket: [u8], slip: Int, first: Int) {
+  require 0 <= first <= min(typed.size, ticket.size), typed[..first] == ticket[..first]
+  require first == typed.size or first == ticket.size or typed[first] != ticket[first]
+
+  claim if typed != ticket and is_slip_at(typed, ticket, slip) { is_slip_at(typed, ticket, first) }
 }
