@@ -1,7 +1,13 @@
-// The laws that Damm's method promises, for every checker and tickets of every length. This file is
-// only here for its proofs.
+// The laws that Damm's method promises, for every checker and tickets of every length, and those
+// that ticket formats add. This file is only here for its proofs.
 import ./src/checker { Checker }
+import ./src/format {
+  Format, a_layout_is_skipped, first_bytes_of, only_first_bytes_count, skipping_adds_no_slip,
+}
 import ./src/method { rejected }
+import ./src/numerals { digits_keep_their_value }
+import ./src/slips { is_near, is_slip_at }
+import ./src/typing { kept }
 
 // The wrong character may be any byte, and `at` may be the check character's position.
 pub proof fn a_changed_character_is_caught(checker: Checker, ticket: [u8], typed: [u8], at: Size) {
@@ -26,6 +32,64 @@ pub proof fn a_swap_is_caught(checker: Checker, ticket: [u8], typed: [u8], at: S
 
   a_swap_parts_states(checker, checker.state_after(ticket[..at]), ticket[at], ticket[at + 1])
   folds_stay_apart(checker, ticket, typed, at + 2)
+}
+
+pub proof fn a_printed_ticket_reads_back(format: Format, serial: Int) {
+  require 0 <= serial < format.serial_count
+
+  claim (some(format.read(format.print(serial))) catch _ { none }) == some(serial)
+
+  a_layout_is_skipped(format.checker.alphabet.bytes, format.layout.bytes, format.ticket_of(serial))
+  digits_keep_their_value(format.checker.alphabet.bytes, serial, format.length - 1)
+}
+
+// The slip may be anywhere in what was printed, even at a space or a dash, and of any character.
+pub proof fn a_slip_never_loses_the_serial(format: Format, serial: Int, typed: Str, open: [Int]) {
+  require 0 <= serial < format.serial_count
+  require is_near(first_bytes_of(typed.bytes), format.print(serial).bytes)
+
+  // It's either refused or read as its own serial.
+  claim (format.read(typed) catch _ { serial }) == serial
+  claim if open.has(serial) { format.suggest(typed, open).has(serial) }
+
+  alphabet = format.checker.alphabet.bytes
+  printed = format.print(serial).bytes
+  ticket = format.ticket_of(serial)
+  left = kept(alphabet, typed.bytes)
+
+  a_layout_is_skipped(alphabet, format.layout.bytes, ticket)
+  only_first_bytes_count(alphabet, typed.bytes)
+  prove every at in 0..=printed.size {
+    if is_slip_at(first_bytes_of(typed.bytes), printed, at) { is_near(left, ticket) }
+  } by {
+    if is_slip_at(first_bytes_of(typed.bytes), printed, at) {
+      skipping_adds_no_slip(alphabet, first_bytes_of(typed.bytes), printed, at)
+    }
+  }
+
+  prove is_near(left, ticket)
+  prove every at in 0..=ticket.size {
+    if is_slip_at(left, ticket, at) and format.is_ticket(left) { left == ticket }
+  } by {
+    a_slip_makes_no_other_ticket(format, ticket, left, at)
+  }
+
+  digits_keep_their_value(alphabet, serial, format.length - 1)
+}
+
+proof fn a_slip_makes_no_other_ticket(format: Format, ticket: [u8], typed: [u8], at: Int) {
+  require format.is_ticket(ticket)
+
+  claim if is_slip_at(typed, ticket, at) and format.is_ticket(typed) { typed == ticket }
+
+  // A dropped or added character changes the length, and Damm's method catches the other two.
+  if is_slip_at(typed, ticket, at) and format.is_ticket(typed) and typed != ticket {
+    if typed[at + 1..] == ticket[at + 1..] {
+      a_changed_character_is_caught(format.checker, ticket, typed, at)
+    } else {
+      a_swap_is_caught(format.checker, ticket, typed, at)
+    }
+  }
 }
 
 // Two folds in such states can't both be valid.

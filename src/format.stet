@@ -1,10 +1,13 @@
 // Prints serials as tickets of one length, and reads them back.
 
+part proofs/format
+
 import ./checker { Checker }
+import ./method { is_alphabet }
 import ./numerals { digits_of, spell, value_of }
 import ./quasigroup { SymbolCount }
-import ./slips { is_near, is_within_a_slip }
-import ./typing { Meaning, is_foreign, kept, kept_of_joined, meanings_in }
+import ./slips { is_near, is_slip_at, is_within_a_slip }
+import ./typing { Meaning, is_continuation, is_foreign, kept, kept_of_joined, meanings_in }
 
 const min_length = 2
 const max_length = 16
