@@ -67,7 +67,6 @@ pub proof fn a_slip_never_loses_the_serial(format: Format, serial: Int, typed: S
     }
   }
 
-  prove is_near(left, ticket)
   prove every at in 0..=ticket.size {
     if is_slip_at(left, ticket, at) and format.is_ticket(left) { left == ticket }
   } by {

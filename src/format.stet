@@ -116,7 +116,6 @@ pub fn Format.print(self, serial: Int) -> Text fails BadSerial {
   var ticket = List<Ascii>(), used = 0
   for at, byte in @layout.bytes {
     invariant used == places_in(@layout.bytes[..at])
-    invariant ticket == laid_out(@layout.bytes[..at], characters)
 
     if byte == '#' {
       ticket.push(Ascii(characters[used]))
@@ -158,7 +157,6 @@ pub fn Format.read(self, typed: Str) -> Size fails BadTicket {
   alphabet = @checker.alphabet.bytes
   var characters = [u8(0); max_length], found = 0, serial = 0
   for at, byte in typed.bytes {
-    invariant every earlier in 0..at { not is_foreign(alphabet, typed[earlier]) }
     invariant found == kept(alphabet, typed.bytes[..at]).size
     invariant characters[..min(found, @length)]
       == kept(alphabet, typed.bytes[..at])[..min(found, @length)]
@@ -217,7 +215,6 @@ fn Format.characters_in(self, typed: [u8]) -> List<u8>? {
     invariant characters == kept(@checker.alphabet.bytes, typed[..at])
     invariant characters.size <= @length + 1
 
-    proof kept_of_joined(@checker.alphabet.bytes, typed[..at + 1], typed[at + 1..])
     match @meanings[byte] {
       :skipped => {}
       :foreign => characters.push(byte)

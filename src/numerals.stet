@@ -9,7 +9,6 @@ pub fn spell(alphabet: [u8], number: Size, size: Size) -> List<u8> {
 
   var digits = List.filled(size, alphabet[0]), rest = number
   for at in reverse 0..size {
-    invariant rest >= 0 and digits.size == size
     invariant digits_of(alphabet, rest, at) + digits[at..] == digits_of(alphabet, number, size)
 
     digits[at] = alphabet[rest % alphabet.size]

@@ -5,18 +5,13 @@
 pub fn is_within_a_slip(typed: [u8], ticket: [u8]) -> Bool {
   claim result == is_near(typed, ticket)
 
-  // If a slip explains the difference, then one does at the first place where they differ.
   var at = 0
   while at < typed.size and at < ticket.size and typed[at] == ticket[at] { at += 1 }
 
+  // If a slip explains the difference, then one does at the first place where they differ.
   prove every slip in 0..=ticket.size {
     if typed != ticket and is_slip_at(typed, ticket, slip) { is_slip_at(typed, ticket, at) }
-  } by {
-    slip_moves_to_first_difference(typed, ticket, slip, at)
   }
-
-  spec has_slip = is_slip_at(typed, ticket, at)
-  prove is_near(typed, ticket) == (typed == ticket or has_slip)
 
   (got, wanted) = (typed[at..], ticket[at..])
   if got.is_empty() or wanted.is_empty() { return got.size + wanted.size <= 1 }
@@ -53,11 +48,4 @@ pub spec fn differ_only_at(a: [u8], in_a: Int, b: [u8], in_b: Int, at: Int) -> B
     and at <= at + in_b <= b.size
     and a[..at] == b[..at]
     and a[at + in_a..] == b[at + in_b..]
-}
-
-proof fn slip_moves_to_first_difference(typed: [u8], ticket: [u8], slip: Int, first: Int) {
-  require 0 <= first <= min(typed.size, ticket.size), typed[..first] == ticket[..first]
-  require first == typed.size or first == ticket.size or typed[first] != ticket[first]
-
-  claim if typed != ticket and is_slip_at(typed, ticket, slip) { is_slip_at(typed, ticket, first) }
 }

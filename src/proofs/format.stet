@@ -58,6 +58,7 @@ proof fn kept_in_parts(alphabet: [u8], text: [u8], at: Int, size: Int) {
       + kept(alphabet, text[at..at + size])
       + kept(alphabet, text[at + size..])
 
+  // Each byte is skipped or kept by itself, so the text can be cut anywhere.
   kept_of_joined(alphabet, text[..at], text[at..at + size])
   kept_of_joined(alphabet, text[..at + size], text[at + size..])
 }
