@@ -1,6 +1,7 @@
 # damm
 Gives a ticket number a check character, by Damm's method, so that any one mistyped character, or any
-swap of two unequal neighbours, makes the ticket invalid.
+swap of two unequal neighbours, makes the ticket invalid. A ticket format also prints serials, reads
+what a clerk types, and suggests what was meant.
 
 Add it to a program with `stet add PATH/TO/damm laundry/damm`, and then:
 
@@ -28,23 +29,78 @@ demo/main.stet is a longer example. Build it with `stet build demo/main.stet -o 
 | `Table.from_weak_rows(rows)` | The same, but lets x·y equal y·x. Such a table catches the same slips. |
 | `Checker.with_table(alphabet, table)` | Uses a table that you already have. |
 
-An alphabet is a string of 1 to 128 distinct ASCII characters, whose order matters. Tickets are taken
-exactly as typed, so trim spaces or change case first if you want to allow those.
+An alphabet is a string of 1 to 128 distinct ASCII characters, whose order matters. A checker takes
+tickets exactly as typed. To allow spaces, dashes and either case, and to check the length, use a format.
 
 The table found for ten digits isn't the one that's usually published. To match other software, give
 its table to `Table.from_weak_rows`. Going the other way takes care: software that uses the fold's last
 state as the check character needs a table whose diagonal is all 0, and the one for ten digits here
 isn't like that.
 
+## Ticket formats
+```stet
+import laundry/damm { Checker, Format }
+
+fn main() {
+  format = Format(Checker("0123456789"), "###-###")
+  Console.print("{format.serial_count}")  // 100000
+  Console.print(format.print(40721))  // 407-213
+  Console.print("{format.read(" 40 72 13")}")  // 40721
+
+  _ = format.read("407-214") catch reason {
+    Console.print("{reason}")  // the check character doesn't match
+    Console.print("{format.suggest("407-214", [40771, 40700, 40721])}")  // [40721, 40771]
+  }
+}
+```
+
+| Call | What it does |
+|-|-|
+| `Format(checker, layout)` | Makes a format from any checker. It fails with `BadLayout`. |
+| `format.serial_count` | How many serials it holds. They go from 0 to one less than that. |
+| `format.print(serial)` | Returns the ticket. It fails with `BadSerial` if the serial is negative or doesn't fit. |
+| `format.read(typed)` | Returns the serial. It fails with `BadTicket`. |
+| `format.suggest(typed, open)` | Returns those of the open serials that the clerk may have meant. |
+
+**Layouts.** Each # stands for one of the ticket's characters, and the last is the check character.
+Spaces and dashes are printed as they stand. A layout is refused for the first of these that applies:
+
+| `BadLayout` | Why |
+|-|-|
+| `unknown_character(at)` or `separator_in_alphabet(at)` | It has any other character, or a space or dash that's in the alphabet. |
+| `wrong_length(found)` | It has fewer than 2 or more than 16 #s. |
+| `too_many_serials` | It would hold more than 10^15 serials. |
+
+**Printing.** A serial is written in the alphabet as in that base, with the first character as zero,
+and padded on the left. With "0123456789ABCDEF" and "## ###", 48879 prints as "BE EF7".
+
+**Reading.** Spaces, dashes, tabs, carriage returns and line feeds are skipped wherever they are, unless
+they're in the alphabet. A letter from A to Z that isn't in the alphabet is read as its other case, if
+that one is, so "be-ef7" reads as 48879. Text is refused for the first of these that applies. A program
+can match on the reason, and `"{reason}"` words it for a clerk.
+
+| `BadTicket` | Why | Example |
+|-|-|-|
+| `not_in_alphabet(at)` | `at` is the first such character, counted from 0 in the text as typed. | "4O7-21" has one at 1. |
+| `wrong_length(found, wanted)` | `found` leaves out what was skipped. | "4072130" has 7, and 6 are wanted. |
+| `wrong_check_character` | The check character doesn't match. | "470-213" |
+
+**Suggesting.** The text is skipped and its case is changed as in reading. A serial is suggested exactly
+when what's left equals its ticket's characters, or differs from them by one slip: one character
+changed, dropped or added, or two neighbours swapped. A character outside the alphabet, even é, counts
+as one. The open serials may be in any order, and those that don't fit are ignored. You get every match,
+smallest first and each once. Let the clerk choose, since even a single match is only a guess.
+
 ## Slips that can be missed
-Only one changed character, or one swap of neighbours, is always caught. With the tables found here:
-- An extra 0 (the alphabet's first character) at either end is never caught, so 0407213 and 4072130 are
-  as valid as 407213. Other extra or dropped characters are sometimes missed. So give your tickets one
-  length if you can, and check it too.
+A checker always catches one changed character, or one swap of neighbours. A format also catches one
+added or dropped character, by the length. With the tables found here:
+- An extra 0 (the alphabet's first character) at either end is never caught by `is_valid`, so 0407213
+  and 4072130 are as valid as 407213. Other extra or dropped characters are sometimes missed. So use a
+  format if you can.
 - With an odd number of symbols, such as "0123456789X", three more slips are never caught: a doubled
   character typed as another (41172X and 42272X), a doubled character left out (472X), and a swap across
   one character (40721X and 70421X). Ten symbols miss about one in ten of those, and twelve about one in
-  five.
+  five. A format catches the doubled character that's left out, and still misses the other two.
 
 ## Which alphabets have a table
 | Symbols | Result | Time |
@@ -71,6 +127,10 @@ checker for up to 13 symbols takes about 30 µs.
 bench/year.stet times a year of tickets, which is 60 million issued and 300 million checks, in about
 2.3 s. bench/main.stet times the searches, and tickets that all have one length.
 
+A format reads 18 to 32 million tickets a second, and suggests from 100,000 open ones in 5 to 10 ms.
+Suggesting stops as soon as the text has too many characters, but what's skipped takes about 1.5 ms for
+each megabyte. bench/format.stet times those.
+
 ## What's proved
 Tickets, for every checker and every length:
 - A valid ticket is no longer valid after one character is changed to any other byte, or two unequal
@@ -81,6 +141,20 @@ Tickets, for every checker and every length:
   position of the first byte that isn't in the alphabet.
 - Those three calls never panic. `is_valid` and `check_character` never allocate, which the compiler
   checks for native code but not for JavaScript.
+
+Formats, for every checker and layout:
+- Every serial that fits prints a ticket that reads back as that serial (proved.stet).
+- A printed ticket with one slip, even at a space or a dash, is refused or read as its own serial. That
+  serial, if open, is always suggested (proved.stet).
+- `Format(…)`, `print` and `read` succeed exactly when the rules above say so, and give what those say.
+  A refused layout or text gets the first reason that applies, with the right position or counts.
+- `suggest` gives exactly the open serials that fit and are within one slip, smallest first and each
+  once.
+- None of those four calls ever panics. `read` never allocates, which the compiler checks for native
+  code.
+
+Those proofs work on UTF-8 bytes. They count a position in bytes, and take a character's first byte to
+stand for it. That this comes to the same as counting characters is only tested.
 
 Tables:
 - `from_rows` accepts exactly the totally anti-symmetric quasigroups of up to 128 symbols, and
@@ -126,6 +200,7 @@ proved never to be reached.
   `find_table` pass on the search's table unchanged is proved.
 - No table exists for two or six symbols, which a test shows by trying them all. That one exists for
   every other size is Damm's theorem, which we take on trust.
-- Which `Flaw` or `BadAlphabet` is reported when there are several, and the wording of the messages.
+- Which `Flaw` or `BadAlphabet` is reported when there are several, the numbers in a `BadSerial`,
+  and the wording of the messages.
 
 The speeds, and the seconds that the default limit takes, are only measured.

@@ -31,3 +31,10 @@ test "the slips that the README warns of are missed" {
   expect Checker("0123456789").is_valid(each("407213", "0407213", "4072130"))
   expect Checker("0123456789X").is_valid(each("41172X", "42272X", "472X", "40721X", "70421X"))
 }
+
+test "a format catches a change of length, and misses the other slips that the README warns of" {
+  format = Format(Checker("0123456789X"), "######")
+  expect format.read(each("472X", "040721X")) fails BadTicket.wrong_length(_, 6)
+  expect format.read("41172X") != format.read("42272X")
+  expect format.read("40721X") != format.read("70421X")
+}
