@@ -1,7 +1,13 @@
 # Notes
 
 ## Open questions
-None.
+- **May a clerk leave out exactly one zero?** The ticket on short text says so, but that breaks rule 9,
+  which it doesn't name. "40713" is 040-713 without its zero, and also 407-213 without its 2, so one
+  slip would give a guest's shirts to serial 4071. Every text that's one character short and would be
+  read is like that, unless it's all zeros. So we keep rule 9, and refuse those for their length, as
+  before. The cost: with "###-###", serials 1000 to 9999 need their one zero typed, though they're
+  suggested without it. To accept them, rule 9 would have to let about 1 in 12 dropped characters be
+  read as another serial.
 
 ## Rules that must always hold
 1. A valid ticket with one character changed is never valid, even if that's the check character.
@@ -19,7 +25,9 @@ None.
 9. A printed ticket with one slip is never read as another serial, and its own serial, if open, is
    always suggested. A slip is one character changed, dropped or added, or two neighbours swapped.
 10. No typed text, layout or serial can crash the program.
-11. Reading a good ticket allocates nothing.
+11. Reading a good ticket, short or full, allocates nothing.
+12. Short text that's accepted gives the same serial as it does with its zeros typed out.
+13. Text that was accepted before short text was allowed still gives the same serial.
 
 ## Other rules
 - An empty number can be issued. Its ticket is just the check character.
@@ -33,3 +41,5 @@ None.
 - A # in a layout always stands for one of the ticket's characters, even if the alphabet has #.
 - In typed text, a character is a Unicode code point. So an é that's sent as e and a combining accent
   is two characters. Only ASCII's space and dash are skipped, and not a no-break space or an en dash.
+- Rule 9 goes by what's left after skipping, so where a dash is typed makes no difference: "00-078" is
+  refused like "000-78" and "00078".
