@@ -32,9 +32,15 @@ test "the slips that the README warns of are missed" {
   expect Checker("0123456789X").is_valid(each("41172X", "42272X", "472X", "40721X", "70421X"))
 }
 
-test "a format catches a change of length, and misses the other slips that the README warns of" {
+test "a format catches an extra zero, and misses the other slips that the README warns of" {
   format = Format(Checker("0123456789X"), "######")
-  expect format.read(each("472X", "040721X")) fails BadTicket.wrong_length(_, 6)
+  expect format.read("040721X") fails BadTicket.wrong_length(7, 6)
+  expect format.read("472X") == format.read("00472X")
   expect format.read("41172X") != format.read("42272X")
   expect format.read("40721X") != format.read("70421X")
+}
+
+test "a format misses an extra zero at the end of short text, as the README warns" {
+  format = Format(Checker("0123456789"), "###-###")
+  expect format.read("78") == 7 and format.read("780") == 78
 }

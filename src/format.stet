@@ -4,13 +4,14 @@ part proofs/format
 
 import ./checker { Checker }
 import ./method { is_alphabet }
-import ./numerals { digits_of, spell, value_of }
+import ./numerals { digits_of, spell, value_of, zeros }
 import ./quasigroup { SymbolCount }
 import ./slips { is_near, is_slip_at, is_within_a_slip }
 import ./typing { Meaning, is_continuation, is_foreign, kept, kept_of_joined, meanings_in }
 
 const min_length = 2
 const max_length = 16
+const min_typed = 2  // A digit and the check character.
 const max_serial_count = 1_000_000_000_000_000
 
 type Length = Int where min_length <= it <= max_length
@@ -129,14 +130,16 @@ pub fn Format.print(self, serial: Int) -> Text fails BadSerial {
 }
 
 // Returns the serial of a typed ticket. Spaces, dashes, tabs and line ends are skipped, and a
-// letter may be in the other case, unless the alphabet has the character that was typed.
+// letter may be in the other case, unless the alphabet has the character that was typed. Leading
+// zeros may be left out, but not just one, since that looks like a dropped character.
 pub fn Format.read(self, typed: Str) -> Size fails BadTicket {
   spec left = kept(@checker.alphabet.bytes, typed.bytes)
+  spec full = @with_zeros(left)
   spec has_no_foreign = every byte in typed.bytes { not is_foreign(@checker.alphabet.bytes, byte) }
 
-  claim succeeds == (has_no_foreign and @is_ticket(left))
+  claim succeeds == (has_no_foreign and @is_ticket(full) and not @is_ambiguous(left))
   claim if succeeds {
-    result == value_of(@checker.alphabet.bytes, left[..@length - 1])
+    result == value_of(@checker.alphabet.bytes, full[..@length - 1])
   }
 
   claim if succeeds { result < @serial_count }
@@ -145,9 +148,12 @@ pub fn Format.read(self, typed: Str) -> Size fails BadTicket {
       :not_in_alphabet(at) => at < typed.size
         and is_foreign(@checker.alphabet.bytes, typed[at])
         and every earlier in 0..at { not is_foreign(@checker.alphabet.bytes, typed[earlier]) }
-      :wrong_length(found, wanted) =>
-        has_no_foreign and found == left.size and wanted == @length and found != wanted
-      :wrong_check_character => has_no_foreign and left.size == @length
+      :wrong_length(found, wanted) => has_no_foreign
+        and found == left.size
+        and wanted == @length
+        and (found < 2 or found > wanted or @is_ambiguous(left))
+      :wrong_check_character =>
+        has_no_foreign and 2 <= left.size <= @length and not @is_ticket(full)
     }
   }
 
@@ -155,12 +161,16 @@ pub fn Format.read(self, typed: Str) -> Size fails BadTicket {
   claim never panics
 
   alphabet = @checker.alphabet.bytes
-  var characters = [u8(0); max_length], found = 0, serial = 0
+
+  // What's typed goes in the second half, so any zeros that were left out are already before it.
+  var characters = [alphabet[0]; 2 * max_length], found = 0, serial = 0
   for at, byte in typed.bytes {
     invariant found == kept(alphabet, typed.bytes[..at]).size
-    invariant characters[..min(found, @length)]
+    invariant every zero in 0..max_length { characters[zero] == alphabet[0] }
+    invariant characters[max_length..max_length + min(found, @length)]
       == kept(alphabet, typed.bytes[..at])[..min(found, @length)]
-    invariant serial == value_of(alphabet, characters[..min(found, @length - 1)])
+    invariant serial
+      == value_of(alphabet, kept(alphabet, typed.bytes[..at])[..min(found, @length - 1)])
 
     proof power_grows_with_exponent(alphabet.size, found, @length - 1)
     match @meanings[byte] {
@@ -168,16 +178,23 @@ pub fn Format.read(self, typed: Str) -> Size fails BadTicket {
       // Everything before this is ASCII, so `at` counts characters as well as bytes.
       :foreign => fail :not_in_alphabet(at)
       :symbol(x) => {
-        if found < @length { characters[found] = alphabet[x] }
+        if found < @length { characters[max_length + found] = alphabet[x] }
         if found < @length - 1 { serial = serial * alphabet.size + x }
         found += 1
       }
     }
   }
 
-  if found != @length { fail :wrong_length(found, @length) }
-  if not @checker.is_valid(characters[..found]) { fail :wrong_check_character }
-  serial
+  if not min_typed <= found <= @length { fail :wrong_length(found, @length) }
+
+  end = max_length + found
+  if not @checker.is_valid(characters[end - @length..end]) { fail :wrong_check_character }
+  if found == @length { return serial }
+
+  // Short text was all added up, including its check character. Unless it's all zeros, text that's
+  // one short is also another serial's ticket with a character dropped, which mustn't be misread.
+  if found == @length - 1 and serial != 0 { fail :wrong_length(found, @length) }
+  serial / alphabet.size
 }
 
 // Returns the open serials whose tickets are within one slip of what was typed, smallest first and
@@ -291,6 +308,19 @@ spec fn laid_out(layout: [u8], characters: [u8]) -> [u8] {
 // Whether these are the characters of some serial's ticket.
 pub spec fn Format.is_ticket(self, characters: [u8]) -> Bool {
   characters.size == @length and @checker.state_after(characters) == 0
+}
+
+// Short text with its zeros put back, and any other text as it is.
+pub spec fn Format.with_zeros(self, characters: [u8]) -> [u8] {
+  if not 2 <= characters.size < @length { return characters }
+  zeros(@checker.alphabet.bytes, @length - characters.size) + characters
+}
+
+// Whether these are one ticket without its first zero, and another with a character dropped.
+pub spec fn Format.is_ambiguous(self, characters: [u8]) -> Bool {
+  characters.size == @length - 1
+    and @is_ticket(@with_zeros(characters))
+    and any byte in characters { byte != @checker.alphabet[0] }
 }
 
 // A serial's digits, and then the one character that makes them valid.

@@ -94,7 +94,7 @@ test "a refused ticket gets the first reason that applies" {
   (typed, reason) = each(
     ("4072130", BadTicket.wrong_length(7, 6)),
     ("0407213", BadTicket.wrong_length(7, 6)),
-    ("40721", BadTicket.wrong_length(5, 6)),
+    ("40721", BadTicket.wrong_check_character),
     ("", BadTicket.wrong_length(0, 6)),
     ("9999999999-9999999999-9999999999", BadTicket.wrong_length(30, 6)),
     ("470-213", BadTicket.wrong_check_character),
@@ -105,6 +105,48 @@ test "a refused ticket gets the first reason that applies" {
   )
 
   expect desk().read(typed) fails reason
+}
+
+test "leading zeros may be left out" {
+  expect desk().read(each("78", "078", "0-078", "000-078", " 7 8\r\n")) == 7
+  expect desk().read("4079") == 407
+  expect desk().read("120") == 12
+  expect desk().read("00") == 0
+  expect format_of(digits, "####-####-####-####").read("407213") == 40721
+  expect format_of(hex, "## ###").read("be5") == 190
+}
+
+test "zero is the alphabet's first character" {
+  format = format_of("ABCDEFGHJKLM", "###-###")
+  expect format.print(14) == "AAA-BCB"
+  expect format.read("bcb") == 14
+  expect format.read("0BCB") fails :not_in_alphabet(0)
+}
+
+test "refused short text gets the first reason that applies" {
+  (typed, reason) = each(
+    ("79", BadTicket.wrong_check_character),
+    ("87", BadTicket.wrong_check_character),
+    ("-7O8", BadTicket.not_in_alphabet(2)),
+    ("O", BadTicket.not_in_alphabet(0)),
+    ("8", BadTicket.wrong_length(1, 6)),
+    ("0", BadTicket.wrong_length(1, 6)),
+    ("0000078", BadTicket.wrong_length(7, 6)),
+  )
+
+  expect desk().read(typed) fails reason
+}
+
+test "one zero isn't put back if the text may be another ticket with a character dropped" {
+  // This is 407-213 without its 2.
+  expect desk().read("040-713") == 4071
+  expect desk().read(each("407-13", "40713", "40-713")) fails :wrong_length(5, 6)
+
+  // This is 000-780 without its last 0.
+  expect desk().read(each("000-78", "00078", "00-078")) fails :wrong_length(5, 6)
+
+  // No other ticket has five zeros.
+  expect desk().read("00000") == 0
 }
 
 test "a letter is read in its other case, unless the alphabet has it" {
@@ -200,6 +242,14 @@ test "every serial of the desk's format reads back" {
   for serial in 0..100_000 { expect format.read(format.print(serial)) == serial }
 }
 
+test "every serial of the desk's format reads back without two or more of its zeros" {
+  format = desk()
+  for serial in 0..1000 {
+    ticket = format.print(serial).replace("-", "")
+    for size in "{serial}".size + 1..=4 { expect format.read(ticket.last_bytes(size)) == serial }
+  }
+}
+
 test "any serial gets the plain ticket, which reads back" (number: Int) {
   format = any_format()
   for serial in [number, number.floor_mod(format.serial_count), format.serial_count] {
@@ -234,6 +284,27 @@ test "every short text gets the plain answers" {
       typed = List.filled_by(size, at => keys[code / keys.size.pow(at) % keys.size])
       expect_plain_answers(format, plain.text_of(typed), List.filled_by(11, i => 9 - i))
     }
+  }
+}
+
+// With this table, serial 0's ticket is all zeros at some lengths and not at others.
+test "every text of zeros and ones gets the plain answers, even if 0·0 isn't 0" {
+  checker = Checker.with_table("012", Table.from_rows([[1, 2, 0], [0, 1, 2], [2, 0, 1]]))
+  format = Format(checker, "#".repeat(each(2..=6)))
+  for size in 1..=format.length {
+    for code in 0..1 << size {
+      expect_plain_answers(format, code.to_radix(2, size), [0, 1, 3, 4, 9])
+    }
+  }
+}
+
+test "the end of any ticket gets the plain answers" (number: Int, places: u8) {
+  format = any_format()
+  limit = format.checker.alphabet.size.pow(Int(places) % format.length)
+  serial = number.floor_mod(limit)
+  ticket = format.print(serial)
+  for size in 0..=ticket.size {
+    expect_plain_answers(format, ticket.last_bytes(size), [serial + 1, serial])
   }
 }
 

@@ -29,6 +29,13 @@ pub spec fn digits_of(alphabet: [u8], number: Int, size: Int) -> [u8] {
   digits_of(alphabet, number / alphabet.size, size - 1) + [alphabet[number % alphabet.size]]
 }
 
+pub spec fn zeros(alphabet: [u8], count: Int) -> [u8] {
+  require alphabet.size > 0, count >= 0
+  claim result.size == count and every digit in result { digit == alphabet[0] }
+
+  range_list(0, count).map(_ => alphabet[0])
+}
+
 // This only means something if the digits are all in the alphabet.
 pub spec fn value_of(alphabet: [u8], digits: [u8]) -> Int {
   require alphabet.size > 0

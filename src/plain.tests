@@ -86,6 +86,22 @@ pub fn Format.characters_in(self, typed: Str) -> List<(Int, Char)> {
   left
 }
 
+// Puts back the zeros of short text, and leaves any other as it is.
+pub fn Format.with_zeros(self, left: [Char]) -> List<Char> {
+  var full = copy left
+  while 2 <= full.size < @length() { full.insert(0, Char(@alphabet[0])) }
+  full
+}
+
+// Returns every ticket that one dropped character turns into this text.
+pub fn Format.tickets_dropping_to(self, left: [Char]) -> List<List<Char>> {
+  slips_of(left, @alphabet.char_list()).filter(longer => {
+    longer.size == left.size + 1
+      and longer.size == @length()
+      and is_valid(@alphabet, @rows, text_of(longer))
+  })
+}
+
 pub type Reading = serial(Int) | foreign_at(Int) | length(found: Int, wanted: Int) | mismatch
 
 pub fn Format.read(self, typed: Str) -> Reading {
@@ -94,9 +110,16 @@ pub fn Format.read(self, typed: Str) -> Reading {
     if not @alphabet.char_list().has(c) { return :foreign_at(at) }
   }
 
-  if left.size != @length() { return :length(left.size, @length()) }
-  ticket = text_of(left.map(((_, c)) => c)).into_bytes()
+  characters = left.map(((_, c)) => c)
+  full = @with_zeros(characters)
+  if full.size != @length() { return :length(left.size, @length()) }
+  ticket = text_of(full).into_bytes()
   if not is_valid(@alphabet, @rows, ticket) { return :mismatch }
+
+  // A ticket with one slip is never read as another serial.
+  if @tickets_dropping_to(characters).any(other => other != full) {
+    return :length(left.size, @length())
+  }
 
   var serial = 0
   for place, byte in ticket[..ticket.size - 1].reversed() {
