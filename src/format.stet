@@ -198,21 +198,29 @@ pub fn Format.read(self, typed: Str) -> Size fails BadTicket {
 }
 
 // Returns the open serials whose tickets are within one slip of what was typed, smallest first and
-// each once. It skips and changes case as `read` does, and ignores serials that don't fit.
+// each once. It skips and changes case as `read` does, and ignores serials that don't fit. Short
+// text is tried both as it is and with its zeros put back.
 pub fn Format.suggest(self, typed: Str, open: [Int]) -> List<Int> {
   spec left = kept(@checker.alphabet.bytes, typed.bytes)
 
   claim every serial: Int {
     result.has(serial)
-      == (open.has(serial) and 0 <= serial < @serial_count and is_near(left, @ticket_of(serial)))
+      == (open.has(serial)
+        and 0 <= serial < @serial_count
+        and (is_near(left, @ticket_of(serial)) or is_near(@with_zeros(left), @ticket_of(serial))))
   }
 
   claim every at in 1..result.size { result[at - 1] < result[at] }
   claim never panics
 
   characters = @characters_in(typed) else return []
+  is_short = min_typed <= characters.size < @length
+  left_out = if is_short { @length - characters.size } else { 0 }
+  full = List.filled(left_out, @checker.alphabet[0]) + characters
   var serials = open.filter(serial => {
-    @fits(serial) and is_within_a_slip(characters, @characters_of(serial))
+    if not @fits(serial) { return false }
+    ticket = @characters_of(serial)
+    is_within_a_slip(characters, ticket) or (is_short and is_within_a_slip(full, ticket))
   })
 
   serials.sort()

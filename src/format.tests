@@ -192,6 +192,20 @@ test "the open tickets within one slip are suggested" {
   expect desk().suggest(typed, List.filled_by(100, i => 40700 + i)) == serials
 }
 
+test "short text also suggests what it would with its zeros put back" {
+  (typed, serials): (Str, List<Int>) =
+    each(("78", [7]), ("7é", [7]), ("79", [7, 8, 57, 70]), ("87", [6, 7, 8, 28]), ("8", []))
+
+  expect desk().suggest(typed, List.filled_by(100, i => Int(i))) == serials
+  expect desk().suggest("79", [70, 7, 12, 40721, 7]) == [7, 70]
+}
+
+test "text that's one short suggests both ways, and each serial once" {
+  // 040-713 matches both ways. 040-729 matches only with the zero, and 407-213 only without.
+  expect desk().suggest("40713", [40721, 4072, 4071]) == [4071, 40721]
+  expect desk().suggest("40721", [40721, 4072, 4071]) == [4072, 40721]
+}
+
 test "open serials may be in any order, repeat, or not fit" {
   expect desk().suggest("407-214", [40771, -1, 40721, 140721, 40721]) == [40721, 40771]
   expect desk().suggest("000-000", [Int.min_value(), 100_000, Int.max_value()]).is_empty()
@@ -271,6 +285,21 @@ test "a printed ticket with one slip is never misread, and is always suggested" 
       typed = plain.text_of(slip)
       if format.reading(typed) is :serial(other) { expect other == serial }
       expect format.suggest(typed, [serial]) == [serial]
+    }
+  }
+}
+
+test "short text with one wrong key or swap is never misread, and is always suggested" {
+  format = desk()
+  for serial in 0..1000 by 7 {
+    ticket = format.print(serial).replace("-", "")
+    for size in "{serial}".size + 1..=5 {
+      for slip in plain.slips_of(ticket.last_bytes(size).char_list(), (digits + "é").char_list()) {
+        if slip.size != size { continue }
+        typed = plain.text_of(slip)
+        if format.reading(typed) is :serial(other) { expect other == serial }
+        expect format.suggest(typed, [serial]) == [serial]
+      }
     }
   }
 }

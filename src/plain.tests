@@ -132,7 +132,8 @@ pub fn Format.read(self, typed: Str) -> Reading {
 pub fn Format.suggest(self, typed: Str, open: [Int]) -> List<Int> {
   left = @characters_in(typed).map(((_, c)) => c)
   Set.of(open).keys().sorted().filter(serial => {
-    @characters_of(serial) is some(ticket) and (left == ticket or slips_of(ticket, left).has(left))
+    @characters_of(serial) is some(ticket)
+      and [left, @with_zeros(left)].any(text => text == ticket or slips_of(ticket, text).has(text))
   })
 }
 
