@@ -6,7 +6,7 @@ import ./src/format {
 }
 import ./src/method { rejected }
 import ./src/numerals { digits_keep_their_value }
-import ./src/slips { is_near, is_slip_at }
+import ./src/slips { differ_only_at, is_near, is_slip_at }
 import ./src/typing { kept }
 
 // The wrong character may be any byte, and `at` may be the check character's position.
@@ -67,10 +67,14 @@ pub proof fn a_slip_never_loses_the_serial(format: Format, serial: Int, typed: S
     }
   }
 
+  full = format.with_zeros(left)
   prove every at in 0..=ticket.size {
-    if is_slip_at(left, ticket, at) and format.is_ticket(left) { left == ticket }
+    if is_slip_at(left, ticket, at) and format.is_ticket(full) and not format.is_ambiguous(left) {
+      full == ticket
+    }
   } by {
     a_slip_makes_no_other_ticket(format, ticket, left, at)
+    a_drop_makes_no_other_ticket(format, ticket, left, at)
   }
 
   digits_keep_their_value(alphabet, serial, format.length - 1)
@@ -87,6 +91,23 @@ proof fn a_slip_makes_no_other_ticket(format: Format, ticket: [u8], typed: [u8],
       a_changed_character_is_caught(format.checker, ticket, typed, at)
     } else {
       a_swap_is_caught(format.checker, ticket, typed, at)
+    }
+  }
+}
+
+proof fn a_drop_makes_no_other_ticket(format: Format, ticket: [u8], typed: [u8], at: Int) {
+  require format.is_ticket(ticket)
+
+  spec full = format.with_zeros(typed)
+  spec is_read = format.is_ticket(full) and not format.is_ambiguous(typed)
+
+  claim if differ_only_at(typed, 0, ticket, 1, at) and is_read { full == ticket }
+
+  // What's left is all zeros, so the zero that's put back is the dropped character, changed.
+  if differ_only_at(typed, 0, ticket, 1, at) and is_read {
+    prove every i in 0..ticket.size { i == at or full[i] == ticket[i] }
+    if full[at] != ticket[at] {
+      a_changed_character_is_caught(format.checker, ticket, full, at)
     }
   }
 }

@@ -4,7 +4,9 @@ part proofs/format
 
 import ./checker { Checker }
 import ./method { is_alphabet }
-import ./numerals { digits_of, spell, value_of, zeros }
+import ./numerals {
+  digits_of, leading_zeros_add_nothing, only_zeros_make_zero, spell, value_of, zeros,
+}
 import ./quasigroup { SymbolCount }
 import ./slips { is_near, is_slip_at, is_within_a_slip }
 import ./typing { Meaning, is_continuation, is_foreign, kept, kept_of_joined, meanings_in }
@@ -188,12 +190,19 @@ pub fn Format.read(self, typed: Str) -> Size fails BadTicket {
   if not min_typed <= found <= @length { fail :wrong_length(found, @length) }
 
   end = max_length + found
+  prove characters[end - @length..end] == full
   if not @checker.is_valid(characters[end - @length..end]) { fail :wrong_check_character }
   if found == @length { return serial }
 
   // Short text was all added up, including its check character. Unless it's all zeros, text that's
   // one short is also another serial's ticket with a character dropped, which mustn't be misread.
+  prove serial == value_of(alphabet, left)
+  proof only_zeros_make_zero(alphabet, left)
   if found == @length - 1 and serial != 0 { fail :wrong_length(found, @length) }
+
+  proof leading_zeros_add_nothing(alphabet, @length - found, left[..found - 1])
+  prove full[..@length - 1] == zeros(alphabet, @length - found) + left[..found - 1]
+  prove serial / alphabet.size == value_of(alphabet, left[..found - 1])
   serial / alphabet.size
 }
 

@@ -55,3 +55,25 @@ pub proof fn digits_keep_their_value(alphabet: [u8], number: Int, size: Int) {
     digits_keep_their_value(alphabet, number / alphabet.size, size - 1)
   }
 }
+
+pub proof fn leading_zeros_add_nothing(alphabet: [u8], count: Int, digits: [u8]) {
+  require alphabet.size > 0, count >= 0
+  decreases digits.size
+
+  claim value_of(alphabet, zeros(alphabet, count) + digits) == value_of(alphabet, digits)
+
+  if digits.size > 0 {
+    leading_zeros_add_nothing(alphabet, count, digits[..digits.size - 1])
+  } else {
+    only_zeros_make_zero(alphabet, zeros(alphabet, count))
+  }
+}
+
+pub proof fn only_zeros_make_zero(alphabet: [u8], digits: [u8]) {
+  require alphabet.size > 0, every digit in digits { alphabet.has(digit) }
+  decreases digits.size
+
+  claim (value_of(alphabet, digits) == 0) == every digit in digits { digit == alphabet[0] }
+
+  if digits.size > 0 { only_zeros_make_zero(alphabet, digits[..digits.size - 1]) }
+}
