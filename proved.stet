@@ -5,9 +5,9 @@ import ./src/format {
   Format, a_layout_is_skipped, first_bytes_of, only_first_bytes_count, skipping_adds_no_slip,
 }
 import ./src/method { rejected }
-import ./src/numerals { digits_keep_their_value }
+import ./src/numerals { digits_keep_their_value, value_of, zeros }
 import ./src/slips { differ_only_at, is_near, is_slip_at }
-import ./src/typing { kept }
+import ./src/typing { is_foreign, kept, kept_of_joined }
 
 // The wrong character may be any byte, and `at` may be the check character's position.
 pub proof fn a_changed_character_is_caught(checker: Checker, ticket: [u8], typed: [u8], at: Size) {
@@ -41,6 +41,50 @@ pub proof fn a_printed_ticket_reads_back(format: Format, serial: Int) {
 
   a_layout_is_skipped(format.checker.alphabet.bytes, format.layout.bytes, format.ticket_of(serial))
   digits_keep_their_value(format.checker.alphabet.bytes, serial, format.length - 1)
+}
+
+// This is all the text that was accepted before zeros could be left out, and what it gave. Here
+// and in the next law, a refusal counts as -1.
+pub proof fn full_text_keeps_its_serial(format: Format, typed: Str) {
+  spec alphabet = format.checker.alphabet.bytes
+  spec left = kept(alphabet, typed.bytes)
+
+  require every byte in typed.bytes { not is_foreign(alphabet, byte) }
+  require left.size == format.length, format.checker.is_valid(left)
+
+  claim (format.read(typed) catch _ { -1 }) == value_of(alphabet, left[..left.size - 1])
+}
+
+// Short text is accepted whenever the full text is, unless it's one zero short or too little.
+pub proof fn short_text_reads_as_if_typed_out(format: Format, short: Str, full: Str, count: Size) {
+  spec alphabet = format.checker.alphabet.bytes
+  spec found = kept(alphabet, short.bytes).size
+  spec from_short = format.read(short) catch _ { -1 }
+  spec from_full = format.read(full) catch _ { -1 }
+
+  require full.bytes == zeros(alphabet, count) + short.bytes
+  require found + count == format.length
+
+  claim from_short == -1 or from_short == from_full
+  claim if found >= 2 and count != 1 { from_short == from_full }
+
+  kept_of_joined(alphabet, zeros(alphabet, count), short.bytes)
+  zeros_are_kept(alphabet, count)
+}
+
+// Text that's refused for being one zero short is always another ticket without its last character.
+pub proof fn ambiguous_text_may_be_another_ticket(format: Format, typed: [u8]) {
+  require format.is_ambiguous(typed)
+
+  claim any last in format.checker.alphabet.bytes {
+    format.is_ticket(typed + [last]) and typed + [last] != format.with_zeros(typed)
+  }
+
+  other = typed + [u8(Int(format.checker.check_character(typed) catch _ { never }))]
+  prove format.is_ticket(other)
+  if other == format.with_zeros(typed) {
+    only_a_run_survives_a_shift(typed, format.checker.alphabet[0])
+  }
 }
 
 // The slip may be anywhere in what was printed, even at a space or a dash, and of any character.
@@ -110,6 +154,24 @@ proof fn a_drop_makes_no_other_ticket(format: Format, ticket: [u8], typed: [u8],
       a_changed_character_is_caught(format.checker, ticket, full, at)
     }
   }
+}
+
+proof fn zeros_are_kept(alphabet: [u8], count: Int) {
+  require alphabet.size > 0, count >= 0
+  decreases count
+
+  claim kept(alphabet, zeros(alphabet, count)) == zeros(alphabet, count)
+
+  if count > 0 { zeros_are_kept(alphabet, count - 1) }
+}
+
+proof fn only_a_run_survives_a_shift(text: [u8], first: u8) {
+  require text == ([first] + text)[..text.size]
+  decreases text.size
+
+  claim every byte in text { byte == first }
+
+  if text.size > 0 { only_a_run_survives_a_shift(text[..text.size - 1], first) }
 }
 
 // Two folds in such states can't both be valid.
