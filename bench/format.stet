@@ -4,8 +4,8 @@ import damm { Checker, Format }
 const open_count = 100_000
 const rounds = 100
 
-fn time_reading(format: Format, open: [Int]) {
-  tickets = open.map(serial => format.print(serial))
+fn time_reading(format: Format, open: [Int], name: Str, left_out: Size) {
+  tickets = open.map(serial => copy format.print(serial)[left_out..])
   start = Clock.monotonic()
   var right = 0
   for _ in 0..rounds {
@@ -13,7 +13,7 @@ fn time_reading(format: Format, open: [Int]) {
   }
 
   millions = F64(rounds * open.size) / (Clock.monotonic() - start).float_seconds() / 1e6
-  Console.print("  {right} tickets read, at {millions.to_fixed(0)} million a second")
+  Console.print("  {right} {name} read, at {millions.to_fixed(0)} million a second")
 }
 
 fn time_suggesting(format: Format, open: [Int], name: Str, typed: Str) {
@@ -31,10 +31,13 @@ fn main() {
     Console.print("{alphabet.size} symbols, {layout}")
     format = Format(Checker(alphabet), layout)
     open = List.filled_by(open_count, i => i * 7_919_000_003 % format.serial_count)
-    time_reading(format, open)
+    time_reading(format, open, "tickets", 0)
+    small = open.map(serial => serial % (format.serial_count / alphabet.size.pow(2)))
+    time_reading(format, small, "tickets without two zeros", 2)
 
     ticket = format.print(open[1])
     time_suggesting(format, open, "a ticket", ticket)
+    time_suggesting(format, open, "short text", ticket.last_bytes(3))
     time_suggesting(format, open, "100 MB of spaces and a ticket", " ".repeat(100_000_000) + ticket)
     time_suggesting(format, open, "100 MB of digits", "7".repeat(100_000_000))
   }

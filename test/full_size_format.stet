@@ -24,6 +24,13 @@ fn main() {
     panic("the foreign character should be found")
   }
 
+  short = "7" + " ".repeat(huge) + "8"
+  if format.read(short) != 7 { panic("the short ticket should be read") }
+  if format.suggest(short, open) != [7] { panic("the short ticket should be suggested") }
+  if format.suggest("79", open) != [7, 8, 57, 70, 407, 3007, 20007] {
+    panic("the slip in the short ticket should be tried with its zeros")
+  }
+
   nines = "9".repeat(huge)
   if refusal(format, nines) != BadTicket.wrong_length(huge, 6) {
     panic("the nines should be counted")
