@@ -8,6 +8,9 @@
   before. The cost: with "###-###", serials 1000 to 9999 need their one zero typed, though they're
   suggested without it. To accept them, rule 9 would have to let about 1 in 12 dropped characters be
   read as another serial.
+- **Is rule 9 only about a ticket that's typed with all its zeros?** We take it so, since the ticket's
+  own cases need that. In short text an added or dropped character can be misread ("780" for "78"), and
+  so can a full ticket with two characters dropped. Both were refused for their length before.
 
 ## Rules that must always hold
 1. A valid ticket with one character changed is never valid, even if that's the check character.

@@ -46,6 +46,7 @@ fn main() {
   Console.print("{format.serial_count}")  // 100000
   Console.print(format.print(40721))  // 407-213
   Console.print("{format.read(" 40 72 13")}")  // 40721
+  Console.print("{format.read("78")}")  // 7, whose ticket is 000-078
 
   _ = format.read("407-214") catch reason {
     Console.print("{reason}")  // the check character doesn't match
@@ -82,25 +83,41 @@ can match on the reason, and `"{reason}"` words it for a clerk.
 | `BadTicket` | Why | Example |
 |-|-|-|
 | `not_in_alphabet(at)` | `at` is the first such character, counted from 0 in the text as typed. | "4O7-21" has one at 1. |
-| `wrong_length(found, wanted)` | `found` leaves out what was skipped. | "4072130" has 7, and 6 are wanted. |
-| `wrong_check_character` | The check character doesn't match. | "470-213" |
+| `wrong_length(found, wanted)` | It has fewer than two characters, or too many, or is one short as told below. `found` leaves out what was skipped. | "4072130" has 7, and 6 are wanted. |
+| `wrong_check_character` | The check character doesn't match. | "470-213" or "79" |
+
+**Short text.** The clerk may leave out a ticket's leading zeros. If what's left after skipping has at
+least two characters, but fewer than a ticket has, zeros are put back on the left. So "78", "078" and
+"0-078" all read as 7, like "000-078". Zero is the alphabet's first character, as in printing.
+
+The exception is leaving out just one zero. "40713" may be 040-713, or 407-213 with its 2 dropped, and
+one slip must never be read as another serial. So text that's one character short, and whose check
+character matches with a zero put back, has the `wrong_length`, unless it's all zeros. `suggest` offers
+both tickets if they're open.
 
 **Suggesting.** The text is skipped and its case is changed as in reading. A serial is suggested exactly
 when what's left equals its ticket's characters, or differs from them by one slip: one character
 changed, dropped or added, or two neighbours swapped. A character outside the alphabet, even é, counts
-as one. The open serials may be in any order, and those that don't fit are ignored. You get every match,
-smallest first and each once. Let the clerk choose, since even a single match is only a guess.
+as one. Short text also suggests all that it would with its zeros put back, so with 0 to 99 open, "79"
+suggests 7, 8, 57 and 70. The open serials may be in any order, and those that don't fit are ignored.
+You get every match, smallest first and each once. Let the clerk choose, since even a single match is
+only a guess.
 
 ## Slips that can be missed
 A checker always catches one changed character, or one swap of neighbours. A format also catches one
-added or dropped character, by the length. With the tables found here:
+added or dropped character, by the length, if the ticket is typed with all its zeros. The length can't
+catch one in short text, so "780", typed for "78", reads as 78 and not 7. And a ticket with two or more
+characters dropped is taken for short text. With ten symbols, about one in ten of those is read as
+another serial.
+
+With the tables found here:
 - An extra 0 (the alphabet's first character) at either end is never caught by `is_valid`, so 0407213
   and 4072130 are as valid as 407213. Other extra or dropped characters are sometimes missed. So use a
   format if you can.
 - With an odd number of symbols, such as "0123456789X", three more slips are never caught: a doubled
   character typed as another (41172X and 42272X), a doubled character left out (472X), and a swap across
   one character (40721X and 70421X). Ten symbols miss about one in ten of those, and twelve about one in
-  five. A format catches the doubled character that's left out, and still misses the other two.
+  five. A format misses all three too, since it takes 472X for 00472X.
 
 ## Which alphabets have a table
 | Symbols | Result | Time |
@@ -127,9 +144,9 @@ checker for up to 13 symbols takes about 30 µs.
 bench/year.stet times a year of tickets, which is 60 million issued and 300 million checks, in about
 2.3 s. bench/main.stet times the searches, and tickets that all have one length.
 
-A format reads 18 to 32 million tickets a second, and suggests from 100,000 open ones in 5 to 10 ms.
-Suggesting stops as soon as the text has too many characters, but what's skipped takes about 1.5 ms for
-each megabyte. bench/format.stet times those.
+A format reads 15 to 45 million tickets a second, short or full, and suggests from 100,000 open ones in
+4 to 14 ms. Suggesting stops as soon as the text has too many characters, but what's skipped takes about
+1.5 ms for each megabyte. bench/format.stet times those.
 
 ## What's proved
 Tickets, for every checker and every length:
@@ -145,11 +162,18 @@ Tickets, for every checker and every length:
 Formats, for every checker and layout:
 - Every serial that fits prints a ticket that reads back as that serial (proved.stet).
 - A printed ticket with one slip, even at a space or a dash, is refused or read as its own serial. That
-  serial, if open, is always suggested (proved.stet).
+  serial, if open, is always suggested (proved.stet). This is about the whole ticket, with its zeros.
+- Short text that's accepted gives the same serial as it does with its zeros typed out. If two or more
+  zeros are left out, and two or more characters remain, it's accepted whenever the full text is
+  (proved.stet).
+- Text of the full length with a matching check character reads as the number before that character, as
+  it did before short text was allowed (proved.stet).
+- Text that's refused for being one zero short is always another ticket without its last character
+  (proved.stet).
 - `Format(…)`, `print` and `read` succeed exactly when the rules above say so, and give what those say.
   A refused layout or text gets the first reason that applies, with the right position or counts.
-- `suggest` gives exactly the open serials that fit and are within one slip, smallest first and each
-  once.
+- `suggest` gives exactly the open serials that fit and are within one slip of the text, or of short
+  text with its zeros put back, smallest first and each once.
 - None of those four calls ever panics. `read` never allocates, which the compiler checks for native
   code.
 
@@ -200,6 +224,8 @@ proved never to be reached.
   `find_table` pass on the search's table unchanged is proved.
 - No table exists for two or six symbols, which a test shows by trying them all. That one exists for
   every other size is Damm's theorem, which we take on trust.
+- Short text with one character typed as another that isn't skipped, or two neighbours swapped, is never
+  read as another serial, and its own serial, if open, is suggested.
 - Which `Flaw` or `BadAlphabet` is reported when there are several, the numbers in a `BadSerial`,
   and the wording of the messages.
 
