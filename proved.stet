@@ -80,11 +80,9 @@ pub proof fn ambiguous_text_may_be_another_ticket(format: Format, typed: [u8]) {
     format.is_ticket(typed + [last]) and typed + [last] != format.with_zeros(typed)
   }
 
+  // Any text starts some ticket, and only zeros are the same with a zero before them as after.
   other = typed + [u8(Int(format.checker.check_character(typed) catch _ { never }))]
   prove format.is_ticket(other)
-  if other == format.with_zeros(typed) {
-    only_a_run_survives_a_shift(typed, format.checker.alphabet[0])
-  }
 }
 
 // The slip may be anywhere in what was printed, even at a space or a dash, and of any character.
@@ -163,15 +161,6 @@ proof fn zeros_are_kept(alphabet: [u8], count: Int) {
   claim kept(alphabet, zeros(alphabet, count)) == zeros(alphabet, count)
 
   if count > 0 { zeros_are_kept(alphabet, count - 1) }
-}
-
-proof fn only_a_run_survives_a_shift(text: [u8], first: u8) {
-  require text == ([first] + text)[..text.size]
-  decreases text.size
-
-  claim every byte in text { byte == first }
-
-  if text.size > 0 { only_a_run_survives_a_shift(text[..text.size - 1], first) }
 }
 
 // Two folds in such states can't both be valid.

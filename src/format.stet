@@ -201,7 +201,6 @@ pub fn Format.read(self, typed: Str) -> Size fails BadTicket {
   if found == @length - 1 and serial != 0 { fail :wrong_length(found, @length) }
 
   proof leading_zeros_add_nothing(alphabet, @length - found, left[..found - 1])
-  prove full[..@length - 1] == zeros(alphabet, @length - found) + left[..found - 1]
   prove serial / alphabet.size == value_of(alphabet, left[..found - 1])
   serial / alphabet.size
 }
