@@ -108,7 +108,8 @@ A checker always catches one changed character, or one swap of neighbours. A for
 added or dropped character, by the length, if the ticket is typed with all its zeros. The length can't
 catch one in short text, so "780", typed for "78", reads as 78 and not 7. And a ticket with two or more
 characters dropped is taken for short text. With ten symbols, about one in ten of those is read as
-another serial.
+another serial. After a character is added or dropped in short text, `suggest` usually misses the right
+serial too: "409", typed for "4079", doesn't suggest 407.
 
 With the tables found here:
 - An extra 0 (the alphabet's first character) at either end is never caught by `is_valid`, so 0407213
@@ -156,29 +157,28 @@ Tickets, for every checker and every length:
 - `issue` and `check_character` succeed exactly when the number is in the alphabet. `issue` returns
   that number and what `check_character` returns, which make a valid ticket. Otherwise both give the
   position of the first byte that isn't in the alphabet.
-- Those three calls never panic. `is_valid` and `check_character` never allocate, which the compiler
-  checks for native code but not for JavaScript.
+- Those three calls never panic. `is_valid` and `check_character` never allocate.
 
 Formats, for every checker and layout:
 - Every serial that fits prints a ticket that reads back as that serial (proved.stet).
-- A printed ticket with one slip, even at a space or a dash, is refused or read as its own serial. That
-  serial, if open, is always suggested (proved.stet). This is about the whole ticket, with its zeros.
+- A ticket that's typed with all its zeros and one slip, even at a space or a dash, is refused or read
+  as its own serial. That serial, if open, is always suggested (proved.stet). Neither holds for every
+  slip in short text: see "Slips that can be missed".
 - Short text that's accepted gives the same serial as it does with its zeros typed out. If two or more
   zeros are left out, and two or more characters remain, it's accepted whenever the full text is
   (proved.stet).
-- Text of the full length with a matching check character reads as the number before that character, as
-  it did before short text was allowed (proved.stet).
-- Text that's refused for being one zero short is always another ticket without its last character
+- Text of the full length with a matching check character reads as the number before that character
   (proved.stet).
+- Text that's refused for being one zero short could always be another ticket with its last character
+  dropped (proved.stet).
 - `Format(…)`, `print` and `read` succeed exactly when the rules above say so, and give what those say.
   A refused layout or text gets the first reason that applies, with the right position or counts.
 - `suggest` gives exactly the open serials that fit and are within one slip of the text, or of short
   text with its zeros put back, smallest first and each once.
-- None of those four calls ever panics. `read` never allocates, which the compiler checks for native
-  code.
+- None of those four calls ever panics. `read` never allocates.
 
-Those proofs work on UTF-8 bytes. They count a position in bytes, and take a character's first byte to
-stand for it. That this comes to the same as counting characters is only tested.
+"Never allocates" is checked for native code, but not for JavaScript. The proofs work on UTF-8 bytes, so
+it's only tested that a character such as é counts as one, and that positions count characters.
 
 Tables:
 - `from_rows` accepts exactly the totally anti-symmetric quasigroups of up to 128 symbols, and
@@ -187,10 +187,11 @@ Tables:
 - A `Flaw` or a `BadAlphabet` that's reported is really there, at the place that it names.
 - `Checker(…)` fails with `BadAlphabet` exactly when the alphabet is bad. Otherwise it and `find_table`
   say `impossible` for two and six symbols and for no others. Their only other failure is
-  `out_of_effort`, and a size that has a formula never fails.
-- A search always ends. Each value that it tries in a cell counts as one step for each symbol. It never
-  goes over its work limit, and says `out_of_effort` only when the limit has no room for another try.
-  The work between tries, and the testing of the table that's found, aren't counted.
+  `out_of_effort`, which a size that has a formula never gets. They aren't proved never to panic: see
+  "What's checked as it runs".
+- A search always ends, and never goes over its work limit. It says `out_of_effort` only when the limit
+  has no room to try another value in a cell. With n symbols, each try counts as n steps. The work
+  between tries, and the testing of the table that's found, aren't counted.
 
 In the whole package, no index is out of range, no sum overflows, and every loop ends.
 
@@ -212,6 +213,10 @@ The formulas and the backtracking aren't proved to make good tables. Each table 
 checked, on every call, by the test in `from_rows`, and a bad one would be a panic. So would a search
 that left a cell empty, or that tried everything and found nothing. So `Checker(…)` and `find_table`
 aren't proved never to panic, and what's said of their results is for the calls that don't.
+
+They also panic on a work limit outside 0 to 2^56, such as `Int.max_value()`, and so does `find_table`
+on a size outside 1 to 128. Test a limit or a size that comes from input with `Size.of` or
+`SymbolCount.of`.
 
 `stet add` reports six calls of `panic`. Besides those three, one can only stop a build, and two are
 proved never to be reached.
