@@ -1,16 +1,7 @@
 # Notes
 
 ## Open questions
-- **May a clerk leave out exactly one zero?** The ticket on short text says so, but that breaks rule 9,
-  which it doesn't name. "40713" is 040-713 without its zero, and also 407-213 without its 2, so one
-  slip would give a guest's shirts to serial 4071. Every text that's one character short and would be
-  read is like that, unless it's all zeros. So we keep rule 9, and refuse those for their length, as
-  before. The cost: with "###-###", serials 1000 to 9999 need their one zero typed, though they're
-  suggested without it. To accept them, rule 9 would have to let about 1 in 12 dropped characters be
-  read as another serial.
-- **Is rule 9 only about a ticket that's typed with all its zeros?** We take it so, since the ticket's
-  own cases need that. In short text an added or dropped character can be misread ("780" for "78"), and
-  so can a full ticket with two characters dropped. Both were refused for their length before.
+None.
 
 ## Rules that must always hold
 1. A valid ticket with one character changed is never valid, even if that's the check character.
@@ -25,8 +16,9 @@
    a read of the table of states. Alphabets of up to 16 symbols keep their fast way, which reads a
    second array too, and the count of all reads stays as README.md gives it.
 8. Every serial that fits a format prints a ticket that reads back as that serial.
-9. A printed ticket with one slip is never read as another serial, and its own serial, if open, is
-   always suggested. A slip is one character changed, dropped or added, or two neighbours swapped.
+9. A printed ticket that's typed with all its zeros and one slip is never read as another serial, and
+   its own serial, if open, is always suggested. A slip is one character changed, dropped or added, or
+   two neighbours swapped. So text that's exactly one zero short is refused, unless it's all zeros.
 10. No typed text, layout or serial can crash the program.
 11. Reading a good ticket, short or full, allocates nothing.
 12. Short text that's accepted gives the same serial as it does with its zeros typed out.
