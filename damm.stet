@@ -17,6 +17,7 @@ pub type BadAlphabet = checker.BadAlphabet
 pub type NotInAlphabet = checker.NotInAlphabet
 
 pub type Format = format.Format
+pub type Reading = format.Reading
 pub type BadLayout = format.BadLayout
 pub type BadSerial = format.BadSerial
 pub type BadTicket = format.BadTicket

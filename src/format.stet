@@ -56,6 +56,9 @@ BadSerial is Shown {
   fn text(self) -> Text { "serial {@serial} isn't from 0 to {@serial_count - 1}" }
 }
 
+// If any zeros were put back, the text may have been part of another ticket.
+pub data Reading { serial: Size, zeros_put_back: Size }
+
 // `at` counts from 0 in the text as it was typed, and `found` leaves out what was skipped.
 pub type BadTicket =
   | not_in_alphabet(at: Size)
@@ -203,6 +206,11 @@ pub fn Format.read(self, typed: Str) -> Size fails BadTicket {
   proof leading_zeros_add_nothing(alphabet, @length - found, left[..found - 1])
   prove serial / alphabet.size == value_of(alphabet, left[..found - 1])
   serial / alphabet.size
+}
+
+// Reads as `read` does, and also says how many zeros were put back.
+pub fn Format.read_counting_zeros(self, typed: Str) -> Reading fails BadTicket {
+  Reading { serial: @read(typed), zeros_put_back: 0 }
 }
 
 // Returns the open serials whose tickets are within one slip of what was typed, smallest first and

@@ -116,6 +116,28 @@ test "leading zeros may be left out" {
   expect format_of(hex, "## ###").read("be5") == 190
 }
 
+test "half a ticket can be told from a whole one, by the zeros that were put back" {
+  (typed, serial, zeros_put_back) = each(
+    ("507", 50, 3),
+    ("000-507", 50, 0),
+    ("507-000", 50700, 0),
+    ("78", 7, 4),
+    ("0-078", 7, 2),
+    ("00-000", 0, 1),
+  )
+
+  expect desk().read_counting_zeros(typed) == Reading { serial, zeros_put_back }
+  expect desk().read(typed) == serial
+}
+
+test "text is refused for the same reason when its zeros are counted" {
+  (typed, reason) =
+    each(("79", BadTicket.wrong_check_character), ("40713", BadTicket.wrong_length(5, 6)))
+
+  expect desk().read_counting_zeros(typed) fails reason
+  expect desk().read(typed) fails reason
+}
+
 test "zero is the alphabet's first character" {
   format = format_of("ABCDEFGHJKLM", "###-###")
   expect format.print(14) == "AAA-BCB"
