@@ -5,7 +5,7 @@ import ./src/format {
   Format, a_layout_is_skipped, first_bytes_of, only_first_bytes_count, skipping_adds_no_slip,
 }
 import ./src/method { rejected }
-import ./src/numerals { digits_keep_their_value, value_of, zeros }
+import ./src/numerals { a_value_keeps_its_digits, digits_keep_their_value, value_of, zeros }
 import ./src/slips { differ_only_at, is_near, is_slip_at }
 import ./src/typing { is_foreign, kept, kept_of_joined }
 
@@ -70,6 +70,31 @@ pub proof fn short_text_reads_as_if_typed_out(format: Format, short: Str, full: 
 
   kept_of_joined(alphabet, zeros(alphabet, count), short.bytes)
   zeros_are_kept(alphabet, count)
+}
+
+// Nothing is guessed that the desk isn't told of. So if no zeros were put back, the clerk typed the
+// whole of that serial's own ticket.
+pub proof fn only_the_counted_zeros_are_guessed(format: Format, typed: Str) {
+  spec alphabet = format.checker.alphabet.bytes
+  spec left = kept(alphabet, typed.bytes)
+  spec outcome = some(format.read_counting_zeros(typed)) catch _ { none }
+
+  claim if outcome is some(reading) {
+    format.ticket_of(reading.serial) == zeros(alphabet, reading.zeros_put_back) + left
+  }
+
+  // The serial gives back its digits, and only one check character goes with those.
+  if outcome is some(reading) {
+    full = format.with_zeros(left)
+    ticket = format.ticket_of(reading.serial)
+    last = format.length - 1
+    a_value_keeps_its_digits(alphabet, full[..last])
+    if full[last] != ticket[last] {
+      a_changed_character_is_caught(format.checker, ticket, full, last)
+    }
+
+    prove ticket == full
+  }
 }
 
 // Text that's refused for being one zero short is always another ticket without its last character.

@@ -258,13 +258,17 @@ fn Format.model(self) -> plain.Format {
 }
 
 fn Format.reading(self, typed: Str) -> plain.Reading {
-  plain.Reading.serial(@read(typed)) catch reason {
-    match reason {
+  counted = @read_counting_zeros(typed) catch reason {
+    expect @read(typed) fails reason
+    return match reason {
       :not_in_alphabet(at) => :foreign_at(at)
       :wrong_length(found, wanted) => :length(found, wanted)
       :wrong_check_character => :mismatch
     }
   }
+
+  expect @read(typed) == counted.serial
+  :serial(counted.serial, counted.zeros_put_back)
 }
 
 fn expect_plain_answers(format: Format, typed: Str, open: [Int]) {
@@ -305,7 +309,7 @@ test "a printed ticket with one slip is never misread, and is always suggested" 
     keys = (format.checker.alphabet + "aAbBzZ -\té🧺").char_list()
     for slip in plain.slips_of(format.print(serial).char_list(), keys) {
       typed = plain.text_of(slip)
-      if format.reading(typed) is :serial(other) { expect other == serial }
+      if format.reading(typed) is :serial(other, _) { expect other == serial }
       expect format.suggest(typed, [serial]) == [serial]
     }
   }
@@ -319,7 +323,7 @@ test "short text with one wrong key or swap is never misread, and is always sugg
       for slip in plain.slips_of(ticket.last_bytes(size).char_list(), (digits + "é").char_list()) {
         if slip.size != size { continue }
         typed = plain.text_of(slip)
-        if format.reading(typed) is :serial(other) { expect other == serial }
+        if format.reading(typed) is :serial(other, _) { expect other == serial }
         expect format.suggest(typed, [serial]) == [serial]
       }
     }

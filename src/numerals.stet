@@ -56,6 +56,17 @@ pub proof fn digits_keep_their_value(alphabet: [u8], number: Int, size: Int) {
   }
 }
 
+pub proof fn a_value_keeps_its_digits(alphabet: [u8], digits: [u8]) {
+  require alphabet.size > 0, every digit in digits { alphabet.has(digit) }
+  decreases digits.size
+
+  claim digits_of(alphabet, value_of(alphabet, digits), digits.size) == digits
+
+  if digits.size > 0 {
+    a_value_keeps_its_digits(alphabet, digits[..digits.size - 1])
+  }
+}
+
 pub proof fn leading_zeros_add_nothing(alphabet: [u8], count: Int, digits: [u8]) {
   require alphabet.size > 0, count >= 0
   decreases digits.size

@@ -102,7 +102,11 @@ pub fn Format.tickets_dropping_to(self, left: [Char]) -> List<List<Char>> {
   })
 }
 
-pub type Reading = serial(Int) | foreign_at(Int) | length(found: Int, wanted: Int) | mismatch
+pub type Reading =
+  | serial(Int, zeros_put_back: Int)
+  | foreign_at(Int)
+  | length(found: Int, wanted: Int)
+  | mismatch
 
 pub fn Format.read(self, typed: Str) -> Reading {
   left = @characters_in(typed)
@@ -126,7 +130,7 @@ pub fn Format.read(self, typed: Str) -> Reading {
     serial += @alphabet.size.pow(place) * (@alphabet.bytes.find(byte) else panic("it's valid"))
   }
 
-  :serial(serial)
+  :serial(serial, @length() - left.size)
 }
 
 pub fn Format.suggest(self, typed: Str, open: [Int]) -> List<Int> {
