@@ -20,9 +20,11 @@ None.
    its own serial, if open, is always suggested. A slip is one character changed, dropped or added, or
    two neighbours swapped. So text that's exactly one zero short is refused, unless it's all zeros.
 10. No typed text, layout or serial can crash the program.
-11. Reading a good ticket, short or full, allocates nothing.
+11. Reading a good ticket, short or full, allocates nothing, even if its zeros are counted.
 12. Short text that's accepted gives the same serial as it does with its zeros typed out.
 13. Text that was accepted before short text was allowed still gives the same serial.
+14. The count of zeros put back is the ticket's length less the characters that counted. Asking for it
+    never changes what's accepted, nor the serial or the reason.
 
 ## Other rules
 - An empty number can be issued. Its ticket is just the check character.

@@ -134,20 +134,36 @@ pub fn Format.print(self, serial: Int) -> Text fails BadSerial {
   Text.of(ticket)
 }
 
-// Returns the serial of a typed ticket. Spaces, dashes, tabs and line ends are skipped, and a
-// letter may be in the other case, unless the alphabet has the character that was typed. Leading
-// zeros may be left out, but not just one, since that looks like a dropped character.
+// Returns just the serial that `read_counting_zeros` gives, or fails as that does.
 pub fn Format.read(self, typed: Str) -> Size fails BadTicket {
+  claim if succeeds { @read_counting_zeros(typed) succeeds }
+  claim if succeeds {
+    result == @read_counting_zeros(typed).serial and result < @serial_count
+  }
+
+  claim if fails BadTicket(reason) { @read_counting_zeros(typed) fails reason }
+  claim never allocates
+  claim never panics
+
+  @read_counting_zeros(typed).serial
+}
+
+// Returns the serial of a typed ticket, and how many zeros were put back. Spaces, dashes, tabs and
+// line ends are skipped, and a letter may be in the other case, unless the alphabet has the
+// character that was typed. Leading zeros may be left out, but not just one, since that looks like
+// a dropped character.
+pub fn Format.read_counting_zeros(self, typed: Str) -> Reading fails BadTicket {
   spec left = kept(@checker.alphabet.bytes, typed.bytes)
   spec full = @with_zeros(left)
   spec has_no_foreign = every byte in typed.bytes { not is_foreign(@checker.alphabet.bytes, byte) }
 
   claim succeeds == (has_no_foreign and @is_ticket(full) and not @is_ambiguous(left))
   claim if succeeds {
-    result == value_of(@checker.alphabet.bytes, full[..@length - 1])
+    result.serial == value_of(@checker.alphabet.bytes, full[..@length - 1])
   }
 
-  claim if succeeds { result < @serial_count }
+  claim if succeeds { result.serial < @serial_count }
+  claim if succeeds { result.zeros_put_back == @length - left.size }
   claim if fails BadTicket(reason) {
     match reason {
       :not_in_alphabet(at) => at < typed.size
@@ -195,7 +211,7 @@ pub fn Format.read(self, typed: Str) -> Size fails BadTicket {
   end = max_length + found
   prove characters[end - @length..end] == full
   if not @checker.is_valid(characters[end - @length..end]) { fail :wrong_check_character }
-  if found == @length { return serial }
+  if found == @length { return Reading { serial, zeros_put_back: 0 } }
 
   // Short text was all added up, including its check character. Unless it's all zeros, text that's
   // one short is also another serial's ticket with a character dropped, which mustn't be misread.
@@ -205,12 +221,7 @@ pub fn Format.read(self, typed: Str) -> Size fails BadTicket {
 
   proof leading_zeros_add_nothing(alphabet, @length - found, left[..found - 1])
   prove serial / alphabet.size == value_of(alphabet, left[..found - 1])
-  serial / alphabet.size
-}
-
-// Reads as `read` does, and also says how many zeros were put back.
-pub fn Format.read_counting_zeros(self, typed: Str) -> Reading fails BadTicket {
-  Reading { serial: @read(typed), zeros_put_back: 0 }
+  Reading { serial: serial / alphabet.size, zeros_put_back: @length - found }
 }
 
 // Returns the open serials whose tickets are within one slip of what was typed, smallest first and
