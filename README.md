@@ -46,7 +46,12 @@ fn main() {
   Console.print("{format.serial_count}")  // 100000
   Console.print(format.print(40721))  // 407-213
   Console.print("{format.read(" 40 72 13")}")  // 40721
-  Console.print("{format.read("78")}")  // 7, whose ticket is 000-078
+
+  // This may be short for 000-507, or half of a torn 507-000. So ask the clerk.
+  reading = format.read_counting_zeros("507")  // Serial 50, with 3 zeros put back.
+  if reading.zeros_put_back > 0 {
+    Console.print("Does the ticket say {format.print(reading.serial)}?")  // 000-507
+  }
 
   _ = format.read("407-214") catch reason {
     Console.print("{reason}")  // the check character doesn't match
@@ -61,6 +66,7 @@ fn main() {
 | `format.serial_count` | How many serials it holds. They go from 0 to one less than that. |
 | `format.print(serial)` | Returns the ticket. It fails with `BadSerial` if the serial is negative or doesn't fit. |
 | `format.read(typed)` | Returns the serial. It fails with `BadTicket`. |
+| `format.read_counting_zeros(typed)` | The same, but returns a `Reading`, which has the `serial` and `zeros_put_back`. |
 | `format.suggest(typed, open)` | Returns those of the open serials that the clerk may have meant. |
 
 **Layouts.** Each # stands for one of the ticket's characters, and the last is the check character.
@@ -89,6 +95,10 @@ can match on the reason, and `"{reason}"` words it for a clerk.
 **Short text.** The clerk may leave out a ticket's leading zeros. If what's left after skipping has at
 least two characters, but fewer than a ticket has, zeros are put back on the left. So "78", "078" and
 "0-078" all read as 7, like "000-078". Zero is the alphabet's first character, as in printing.
+
+Short text may also be part of another guest's ticket, and with ten symbols about one half ticket in
+ten is read as a serial. So a desk should call `read_counting_zeros`, and have the clerk confirm the
+ticket whenever `zeros_put_back` isn't 0, as above. It's always 0 for text of the full length.
 
 The exception is leaving out just one zero. "40713" may be 040-713, or 407-213 with its 2 dropped, and
 one slip must never be read as another serial. So text that's one character short, and whose check
@@ -175,7 +185,10 @@ Formats, for every checker and layout:
   A refused layout or text gets the first reason that applies, with the right position or counts.
 - `suggest` gives exactly the open serials that fit and are within one slip of the text, or of short
   text with its zeros put back, smallest first and each once.
-- None of those four calls ever panics. `read` never allocates.
+- `read_counting_zeros` accepts the same text as `read`, with the same serial or reason. Its count is
+  the ticket's length less the characters that counted. The serial's ticket is exactly that many zeros
+  and then those characters (proved.stet).
+- None of those five calls ever panics. Neither way of reading ever allocates.
 
 "Never allocates" is checked for native code, but not for JavaScript. The proofs work on UTF-8 bytes, so
 it's only tested that a character such as é counts as one, and that positions count characters.

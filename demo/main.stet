@@ -11,17 +11,23 @@ fn main() {
     Console.print("{typed}: {answer(format, typed, open)}")
   }
 
+  // The first is half of a torn 507-000.
+  for typed in ["507", "000-507"] { Console.print("{typed}: {answer(format, typed, open)}") }
+
   // Not every alphabet has a table.
   _ = Checker("ABCDEF") catch problem { Console.print("ABCDEF: {problem}") }
 }
 
 fn answer(format: Format, typed: Str, open: [Int]) -> Text {
-  serial = format.read(typed) catch reason {
+  reading = format.read_counting_zeros(typed) catch reason {
     // Even one suggestion is only a guess, so the clerk chooses.
     tickets = format.suggest(typed, open).map(meant => format.print(meant))
     if tickets.is_empty() { return "{reason}. Please type it again." }
     return "{reason}. Did you mean {tickets.join(" or ")}?"
   }
 
-  "serial {serial}"
+  // Short text may be part of another guest's ticket, so the clerk confirms it.
+  if reading.zeros_put_back > 0 { return "Does the ticket say {format.print(reading.serial)}?" }
+
+  "serial {reading.serial}"
 }

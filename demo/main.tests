@@ -1,6 +1,6 @@
 import system { FakeLog, FakeStdout }
 
-test "the desk reads the printed ticket, and says what each slip may have meant" {
+test "the desk reads the printed ticket, confirms short text, and says what each slip may have meant" {
   var stdout = FakeStdout.new()
   code = with Console = edit stdout, Log = FakeLog.new() { main() }
   expect code == 0
@@ -14,6 +14,8 @@ test "the desk reads the printed ticket, and says what each slip may have meant"
     "4O7-213: the character at position 1, counting from 0, isn't in the alphabet. "
       + "Did you mean 407-213?",
     "555-555: the check character doesn't match. Please type it again.",
+    "507: Does the ticket say 000-507?",
+    "000-507: serial 50",
     "ABCDEF: no table exists for 6 symbols, so add or remove one",
   ]
 }
