@@ -108,7 +108,7 @@ test "a refused ticket gets the first reason that applies" {
 }
 
 test "leading zeros may be left out" {
-  expect desk().read(each("78", "078", "0-078", "000-078", " 7 8\r\n")) == 7
+  expect desk().read(each("78", "078", "0-078", "000-078")) == 7
   expect desk().read("4079") == 407
   expect desk().read("120") == 12
   expect desk().read("00") == 0
@@ -157,6 +157,45 @@ test "refused short text gets the first reason that applies" {
   )
 
   expect desk().read(typed) fails reason
+}
+
+test "two numbers aren't read as a third" {
+  typed = each("78 78", "12-34", "280-1", "0-0-78", "78\n78", "78\r\n78\r\n")
+  expect desk().read(typed) fails :wrong_length(4, 6)
+  expect format_of(digits, "####-####-####-####").read("407213 407213") fails :wrong_length(12, 16)
+}
+
+test "short text with a break that the layout doesn't have is refused for its length" {
+  (typed, reason) = each(
+    (" 7 8", BadTicket.wrong_length(2, 6)),
+    ("7 9", BadTicket.wrong_length(2, 6)),
+    ("000-00", BadTicket.wrong_length(5, 6)),
+    ("7 O8", BadTicket.not_in_alphabet(2)),
+  )
+
+  expect desk().read(typed) fails reason
+  expect format_of(digits, "######").read("4-079") fails :wrong_length(4, 6)
+  expect format_of("ABCDEFGHJKLM", "###-###").read("b-cb") fails :wrong_length(3, 6)
+}
+
+test "short text may have the layout's breaks, counting from the right" {
+  expect desk().read(each("4079", "4-079", "4 079", "4 - 079")) == 407
+  expect desk().read(each("-78-", " 78\r\n")) == 7
+  expect desk().read("4-078") fails :wrong_check_character
+
+  (alphabet, layout, typed, serial, zeros_put_back) = each(
+    (digits, "####-####-####-####", "40-7213", 40721, 10),
+    (digits, "#####-###", "407-213", 40721, 2),
+    ("ABCDEFGHJKLM", "###-###", "a-bcb", 14, 2),
+  )
+
+  expect format_of(alphabet, layout).read_counting_zeros(typed)
+    == Reading { serial, zeros_put_back }
+}
+
+test "text of the full length may have breaks anywhere" {
+  (typed, serial) = each((" 40 72 13", 40721), ("120 135", 12013))
+  expect desk().read_counting_zeros(typed) == Reading { serial, zeros_put_back: 0 }
 }
 
 test "one zero isn't put back if the text may be another ticket with a character dropped" {
