@@ -9,7 +9,9 @@ import ./numerals {
 }
 import ./quasigroup { SymbolCount }
 import ./slips { is_near, is_slip_at, is_within_a_slip }
-import ./typing { Meaning, is_continuation, is_foreign, kept, kept_of_joined, meanings_in }
+import ./typing {
+  Meaning, is_continuation, is_foreign, is_skipped, kept, kept_of_joined, meanings_in,
+}
 
 const min_length = 2
 const max_length = 16
@@ -156,8 +158,10 @@ pub fn Format.read_counting_zeros(self, typed: Str) -> Reading fails BadTicket {
   spec left = kept(@checker.alphabet.bytes, typed.bytes)
   spec full = @with_zeros(left)
   spec has_no_foreign = every byte in typed.bytes { not is_foreign(@checker.alphabet.bytes, byte) }
+  spec is_broken = left.size < @length and @has_stray_break(typed.bytes)
 
-  claim succeeds == (has_no_foreign and @is_ticket(full) and not @is_ambiguous(left))
+  claim succeeds
+    == (has_no_foreign and not is_broken and @is_ticket(full) and not @is_ambiguous(left))
   claim if succeeds {
     result.serial == value_of(@checker.alphabet.bytes, full[..@length - 1])
   }
@@ -172,9 +176,9 @@ pub fn Format.read_counting_zeros(self, typed: Str) -> Reading fails BadTicket {
       :wrong_length(found, wanted) => has_no_foreign
         and found == left.size
         and wanted == @length
-        and (found < 2 or found > wanted or @is_ambiguous(left))
+        and (found < 2 or found > wanted or is_broken or @is_ambiguous(left))
       :wrong_check_character =>
-        has_no_foreign and 2 <= left.size <= @length and not @is_ticket(full)
+        has_no_foreign and 2 <= left.size <= @length and not is_broken and not @is_ticket(full)
     }
   }
 
@@ -349,6 +353,23 @@ pub spec fn Format.is_ticket(self, characters: [u8]) -> Bool {
 pub spec fn Format.with_zeros(self, characters: [u8]) -> [u8] {
   if not 2 <= characters.size < @length { return characters }
   zeros(@checker.alphabet.bytes, @length - characters.size) + characters
+}
+
+// Whether the layout has a space or a dash with this many #s to its right.
+spec fn has_separator(layout: [u8], to_right: Int) -> Bool {
+  any at in 0..layout.size { layout[at] != '#' and places_in(layout[at..]) == to_right }
+}
+
+// Whether something is skipped between two characters that count, and the layout has no space or
+// dash there, counting from the right.
+pub spec fn Format.has_stray_break(self, typed: [u8]) -> Bool {
+  alphabet = @checker.alphabet.bytes
+  any at in 0..typed.size {
+    is_skipped(alphabet, typed[at])
+      and kept(alphabet, typed[..at]).size > 0
+      and kept(alphabet, typed[at..]).size > 0
+      and not has_separator(@layout.bytes, kept(alphabet, typed[at..]).size)
+  }
 }
 
 // Whether these are one ticket without its first zero, and another with a character dropped.

@@ -369,6 +369,71 @@ test "short text with one wrong key or swap is never misread, and is always sugg
   }
 }
 
+test "two short tickets with a space between them are only read if they make up the full length" {
+  format = desk()
+  tickets = List.filled_by(100, serial => without_zeros(format.print(serial).replace("-", ""), 2))
+  for first in tickets {
+    for second in tickets {
+      found = first.size + second.size
+      if found != 6 {
+        expect format.read("{first} {second}") fails :wrong_length(found, 6)
+      }
+    }
+  }
+}
+
+test "a ticket that's said without each group's zeros is never read as another serial" {
+  format = format_of(digits, each("###-###", "##-#-###"))
+  for serial in 0..format.serial_count {
+    typed = format.print(serial).split('-').map(group => without_zeros(group, 1)).join("-")
+    expect (format.read(typed) catch _ { serial }) == serial
+  }
+}
+
+fn without_zeros(number: Str, min_size: Size) -> Text {
+  number.last_bytes(max(number.size - number.bytes.skip(0, "0"), min_size))
+}
+
+// Each bit of a mask says whether there's a separator at that place.
+fn with_breaks(characters: Str, separator: Str, mask: Int) -> Text {
+  var text = ""
+  for at in 0..=characters.size {
+    if (mask >> at) % 2 == 1 { text.add(separator) }
+    if at < characters.size { text.push(Ascii(characters[at])) }
+  }
+
+  text
+}
+
+test "every way to break up text gets the plain answers, in every layout of five #s" {
+  set_time_limit(120s)
+  checker = Checker(digits)
+  for layout_mask in 0..64 {
+    format = Format(checker, with_breaks("#####", "-", layout_mask))
+    for characters in ["78", "79", "078", "0000", "0078", "00078"] {
+      for mask in 0..2 << characters.size {
+        typed = with_breaks(characters, " \t", mask)
+        expect format.reading(typed) == format.model().read(typed)
+      }
+    }
+  }
+}
+
+test "any ticket's end, with breaks anywhere, gets the plain answers" (
+  number: Int,
+  places: u8,
+  first_break: u8,
+  second_break: u8,
+) {
+  format = any_format()
+  serial = number.floor_mod(format.checker.alphabet.size.pow(Int(places) % format.length))
+  ticket = plain.text_of(format.model().characters_of(serial) else panic("it fits"))
+  for size in 0..=ticket.size {
+    mask = (1 << (Int(first_break) % (size + 1))) | (1 << (Int(second_break) % (size + 1)))
+    expect_plain_answers(format, with_breaks(ticket.last_bytes(size), "\n", mask), [serial])
+  }
+}
+
 test "every short text gets the plain answers" {
   set_time_limit(120s)
   format = format_of("aBb", "#-##")

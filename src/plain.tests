@@ -102,6 +102,20 @@ pub fn Format.tickets_dropping_to(self, left: [Char]) -> List<List<Char>> {
   })
 }
 
+// Returns how many characters come after each break, given the positions of those that count.
+fn breaks_among(positions: [Int]) -> List<Int> {
+  var breaks = List<Int>()
+  for i in 1..positions.size {
+    if positions[i] != positions[i - 1] + 1 { breaks.push(positions.size - i) }
+  }
+
+  breaks
+}
+
+pub fn Format.breaks(self) -> List<Int> {
+  breaks_among(List.filled_by(@layout.size, at => Int(at)).filter(at => @layout[at] == '#'))
+}
+
 pub type Reading =
   | serial(Int, zeros_put_back: Int)
   | foreign_at(Int)
@@ -117,6 +131,10 @@ pub fn Format.read(self, typed: Str) -> Reading {
   characters = left.map(((_, c)) => c)
   full = @with_zeros(characters)
   if full.size != @length() { return :length(left.size, @length()) }
+  if left.size < @length() and breaks_among(left.map(((at, _)) => at)).any(b => not @breaks().has(b)) {
+    return :length(left.size, @length())
+  }
+
   ticket = text_of(full).into_bytes()
   if not is_valid(@alphabet, @rows, ticket) { return :mismatch }
 
