@@ -25,6 +25,8 @@ None.
 13. Text that was accepted before short text was allowed still gives the same serial.
 14. The count of zeros put back is the ticket's length less the characters that counted. Asking for it
     never changes what's accepted, nor the serial or the reason.
+15. Short text is only read if each of its breaks is where the layout has a space or a dash, counting
+    from the right. Text of the full length may have breaks anywhere.
 
 ## Other rules
 - An empty number can be issued. Its ticket is just the check character.
@@ -38,5 +40,5 @@ None.
 - A # in a layout always stands for one of the ticket's characters, even if the alphabet has #.
 - In typed text, a character is a Unicode code point. So an é that's sent as e and a combining accent
   is two characters. Only ASCII's space and dash are skipped, and not a no-break space or an en dash.
-- Rule 9 goes by what's left after skipping, so where a dash is typed makes no difference: "00-078" is
-  refused like "000-78" and "00078".
+- Text that's one zero short is refused even if its dash is in the right place, so "00-078" is refused
+  like "00078".

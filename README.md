@@ -89,7 +89,7 @@ can match on the reason, and `"{reason}"` words it for a clerk.
 | `BadTicket` | Why | Example |
 |-|-|-|
 | `not_in_alphabet(at)` | `at` is the first such character, counted from 0 in the text as typed. | "4O7-21" has one at 1. |
-| `wrong_length(found, wanted)` | It has fewer than two characters, or too many, or is one short as told below. `found` leaves out what was skipped. | "4072130" has 7, and 6 are wanted. |
+| `wrong_length(found, wanted)` | It has fewer than two characters, or too many, or is short text that has a break in the wrong place or is one zero short, as told below. `found` leaves out what was skipped. | "4072130" has 7, and 6 are wanted. |
 | `wrong_check_character` | The check character doesn't match. | "470-213" or "79" |
 
 **Short text.** The clerk may leave out a ticket's leading zeros. If what's left after skipping has at
@@ -100,10 +100,16 @@ Short text may also be part of another guest's ticket, and with ten symbols abou
 ten is read as a serial. So a desk should call `read_counting_zeros`, and have the clerk confirm the
 ticket whenever `zeros_put_back` isn't 0, as above. It's always 0 for text of the full length.
 
-The exception is leaving out just one zero. "40713" may be 040-713, or 407-213 with its 2 dropped, and
-one slip must never be read as another serial. So text that's one character short, and whose check
-character matches with a zero put back, has the `wrong_length`, unless it's all zeros. `suggest` offers
-both tickets if they're open.
+A break is one or more skipped characters between two that count. In short text, each break must be
+where the layout has a space or a dash, counting from the right. Any skipped character will do, and a
+break may be left out. So "4079", "4-079" and "4 079" all read as 407. "78 78" and "12-34" have the
+`wrong_length`, whether or not the check character matches. Text of the full length may have breaks
+anywhere.
+
+The clerk can't leave out just one zero. "40713" may be 040-713, or 407-213 with its 2 dropped, and a
+ticket that's typed with all its zeros and one slip must never be read as another serial. So text
+that's one character short, and whose check character matches with a zero put back, has the
+`wrong_length`, unless it's all zeros. `suggest` offers both tickets if they're open.
 
 **Suggesting.** The text is skipped and its case is changed as in reading. A serial is suggested exactly
 when what's left equals its ticket's characters, or differs from them by one slip: one character
@@ -175,8 +181,9 @@ Formats, for every checker and layout:
   as its own serial. That serial, if open, is always suggested (proved.stet). Neither holds for every
   slip in short text: see "Slips that can be missed".
 - Short text that's accepted gives the same serial as it does with its zeros typed out. If two or more
-  zeros are left out, and two or more characters remain, it's accepted whenever the full text is
-  (proved.stet).
+  zeros are left out, two or more characters remain, and it has no break in the wrong place, it's
+  accepted whenever the full text is (proved.stet).
+- Short text with a break in the wrong place is always refused.
 - Text of the full length with a matching check character reads as the number before that character
   (proved.stet).
 - Text that's refused for being one zero short could always be another ticket with its last character

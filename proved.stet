@@ -55,7 +55,8 @@ pub proof fn full_text_keeps_its_serial(format: Format, typed: Str) {
   claim (format.read(typed) catch _ { -1 }) == value_of(alphabet, left[..left.size - 1])
 }
 
-// Short text is accepted whenever the full text is, unless it's one zero short or too little.
+// Short text is accepted whenever the full text is, unless it's one zero short, is too little, or
+// has a break that the layout doesn't.
 pub proof fn short_text_reads_as_if_typed_out(format: Format, short: Str, full: Str, count: Size) {
   spec alphabet = format.checker.alphabet.bytes
   spec found = kept(alphabet, short.bytes).size
@@ -66,7 +67,9 @@ pub proof fn short_text_reads_as_if_typed_out(format: Format, short: Str, full: 
   require found + count == format.length
 
   claim from_short == -1 or from_short == from_full
-  claim if found >= 2 and count != 1 { from_short == from_full }
+  claim if found >= 2 and count != 1 and not format.has_stray_break(short.bytes) {
+    from_short == from_full
+  }
 
   kept_of_joined(alphabet, zeros(alphabet, count), short.bytes)
   zeros_are_kept(alphabet, count)

@@ -26,12 +26,16 @@ pub type Format {
   pub readonly length: Length,      // A ticket's characters, including the check character.
   pub readonly serial_count: Size,  // The serials that fit go from 0 to one less than this.
   meanings: [Meaning; 256],         // By typed byte.
+  may_break: [Bool; max_length],    // By how many of a ticket's characters are to the right.
 }
   claim every byte in @layout.bytes { may_be_in_layout(byte, @checker.alphabet.bytes) }
   claim @length == places_in(@layout.bytes)
   claim @serial_count == @checker.alphabet.size.power(@length - 1)
   claim @serial_count <= max_serial_count
   claim every byte in 0..256 { @meanings[byte].is_of(u8(byte), @checker.alphabet.bytes) }
+  claim every to_right in 0..max_length {
+    @may_break[to_right] == has_separator(@layout.bytes, to_right)
+  }
 
 // `at` counts characters from 0.
 pub type BadLayout =
@@ -109,7 +113,7 @@ pub fn Format.new(take checker: Checker, layout: Str) -> Format fails BadLayout 
   length = Length.of(found) else fail :wrong_length(found)
   serial_count = count_serials(checker.alphabet.size, length - 1) else fail :too_many_serials
   meanings = meanings_in(checker.alphabet)
-  Format { checker, layout, length, serial_count, meanings }
+  Format { checker, layout, length, serial_count, meanings, may_break: separators_in(layout) }
 }
 
 // Returns the serial's ticket, in the layout.
@@ -153,7 +157,7 @@ pub fn Format.read(self, typed: Str) -> Size fails BadTicket {
 // Returns the serial of a typed ticket, and how many zeros were put back. Spaces, dashes, tabs and
 // line ends are skipped, and a letter may be in the other case, unless the alphabet has the
 // character that was typed. Leading zeros may be left out, but not just one, since that looks like
-// a dropped character.
+// a dropped character. Such short text may only have breaks where the layout does.
 pub fn Format.read_counting_zeros(self, typed: Str) -> Reading fails BadTicket {
   spec left = kept(@checker.alphabet.bytes, typed.bytes)
   spec full = @with_zeros(left)
@@ -212,6 +216,9 @@ pub fn Format.read_counting_zeros(self, typed: Str) -> Reading fails BadTicket {
 
   if not min_typed <= found <= @length { fail :wrong_length(found, @length) }
 
+  // Two valid tickets are valid again when they're joined, so only the break gives them away.
+  if found < @length and not @breaks_fit(typed, found) { fail :wrong_length(found, @length) }
+
   end = max_length + found
   prove characters[end - @length..end] == full
   if not @checker.is_valid(characters[end - @length..end]) { fail :wrong_check_character }
@@ -259,6 +266,28 @@ pub fn Format.suggest(self, typed: Str, open: [Int]) -> List<Int> {
   serials
 }
 
+// Whether each break in short text, which has `found` characters, is one that the layout has.
+fn Format.breaks_fit(self, typed: [u8], found: Size) -> Bool {
+  spec alphabet = @checker.alphabet.bytes
+
+  proved require found == kept(alphabet, typed).size and found < @length
+  claim result == not @has_stray_break(typed)
+
+  var to_left = 0
+  for at, byte in typed {
+    invariant to_left == kept(alphabet, typed[..at]).size
+
+    proof kept_of_joined(alphabet, typed[..at], typed[at..])
+    if @meanings[byte] is not :skipped {
+      to_left += 1
+    } else if 0 < to_left < found and not @may_break[found - to_left] {
+      return false
+    }
+  }
+
+  true
+}
+
 // Returns the typed characters that count, or none as soon as they're too many for one slip.
 fn Format.characters_in(self, typed: [u8]) -> List<u8>? {
   spec left = kept(@checker.alphabet.bytes, typed)
@@ -303,6 +332,20 @@ fn test_layout_characters(layout: [u8], alphabet: [u8]) fails BadLayout {
     // Reading couldn't tell this from one of the ticket's own characters.
     if alphabet.has(byte) { fail :separator_in_alphabet(at) }
   }
+}
+
+// Returns whether the layout has a space or a dash with no #s to its right, with one, and so on.
+fn separators_in(layout: [u8]) -> [Bool; max_length] {
+  claim every to_right in 0..max_length { result[to_right] == has_separator(layout, to_right) }
+
+  var separators = [false; max_length], to_right = 0
+  for at, byte in reverse layout {
+    invariant to_right == places_in(layout[at..])
+
+    if byte == '#' { to_right += 1 } else if to_right < max_length { separators[to_right] = true }
+  }
+
+  separators
 }
 
 // Returns how many numbers have this many digits, or none if that's more than a format may hold.

@@ -131,7 +131,8 @@ pub fn Format.read(self, typed: Str) -> Reading {
   characters = left.map(((_, c)) => c)
   full = @with_zeros(characters)
   if full.size != @length() { return :length(left.size, @length()) }
-  if left.size < @length() and breaks_among(left.map(((at, _)) => at)).any(b => not @breaks().has(b)) {
+  if left.size < @length()
+      and breaks_among(left.map(((at, _)) => at)).any(b => not @breaks().has(b)) {
     return :length(left.size, @length())
   }
 

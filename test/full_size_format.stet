@@ -24,8 +24,10 @@ fn main() {
     panic("the foreign character should be found")
   }
 
+  if format.read("4" + " ".repeat(huge) + "079") != 407 { panic("the short ticket should be read") }
+
   short = "7" + " ".repeat(huge) + "8"
-  if format.read(short) != 7 { panic("the short ticket should be read") }
+  if refusal(format, short) != BadTicket.wrong_length(2, 6) { panic("the break should be found") }
   if format.suggest(short, open) != [7] { panic("the short ticket should be suggested") }
   if format.suggest("79", open) != [7, 8, 57, 70, 407, 3007, 20007] {
     panic("the slip in the short ticket should be tried with its zeros")
