@@ -253,12 +253,33 @@ test "the open tickets within one slip are suggested" {
   expect desk().suggest(typed, List.filled_by(100, i => 40700 + i)) == serials
 }
 
-test "short text also suggests what it would with its zeros put back" {
-  (typed, serials): (Str, List<Int>) =
-    each(("78", [7]), ("7é", [7]), ("79", [7, 8, 57, 70]), ("87", [6, 7, 8, 28]), ("8", []))
+test "short text suggests what it's near, with or without the zeros" {
+  (typed, serials): (Str, List<Int>) = each(
+    ("780", [7, 78]),
+    ("78", [7, 71, 78]),
+    ("7 8", [7, 71, 78]),
+    ("79", [7, 8, 57, 70, 79]),
+    ("87", [6, 7, 8, 28, 87]),
+    ("7é", [7]),
+    ("8", []),
+  )
 
   expect desk().suggest(typed, List.filled_by(100, i => Int(i))) == serials
   expect desk().suggest("79", [70, 7, 12, 40721, 7]) == [7, 70]
+  expect format_of("ABCDEFGHJKLM", "###-###").suggest("bb", [14]) == [14]
+}
+
+test "short text with a character dropped or added suggests the right serial" {
+  open = List.filled_by(1000, i => Int(i))
+  expect desk().suggest("409", open) == [40, 41, 70, 407, 409, 460, 840]
+  expect desk().suggest("40779", open) == [407]
+}
+
+test "short text suggests whatever its breaks, and nothing that's two slips away" {
+  (typed, serials): (Str, List<Int>) =
+    each(("12-34", [1203]), ("4é079", [407]), ("280-1", []), ("407133", []))
+
+  expect desk().suggest(typed, [1203, 407, 4071, 28000, 407]) == serials
 }
 
 test "text that's one short suggests both ways, and each serial once" {
