@@ -2,7 +2,7 @@
 // that ticket formats add. This file is only here for its proofs.
 import ./src/checker { Checker }
 import ./src/format {
-  Format, a_layout_is_skipped, first_bytes_of, only_first_bytes_count, skipping_adds_no_slip,
+  Format, a_layout_is_skipped, first_bytes_of, only_first_bytes_count, skipping_keeps_text_near,
 }
 import ./src/method { rejected }
 import ./src/numerals { a_value_keeps_its_digits, digits_keep_their_value, value_of, zeros }
@@ -129,13 +129,7 @@ pub proof fn a_slip_never_loses_the_serial(format: Format, serial: Int, typed: S
 
   a_layout_is_skipped(alphabet, format.layout.bytes, ticket)
   only_first_bytes_count(alphabet, typed.bytes)
-  prove every at in 0..=printed.size {
-    if is_slip_at(first_bytes_of(typed.bytes), printed, at) { is_near(left, ticket) }
-  } by {
-    if is_slip_at(first_bytes_of(typed.bytes), printed, at) {
-      skipping_adds_no_slip(alphabet, first_bytes_of(typed.bytes), printed, at)
-    }
-  }
+  skipping_keeps_text_near(alphabet, first_bytes_of(typed.bytes), printed)
 
   full = format.with_zeros(left)
   prove every at in 0..=ticket.size {
@@ -148,6 +142,30 @@ pub proof fn a_slip_never_loses_the_serial(format: Format, serial: Int, typed: S
   }
 
   digits_keep_their_value(alphabet, serial, format.length - 1)
+}
+
+// The clerk meant to type the ticket without `count` of its zeros, with breaks anywhere.
+pub proof fn a_slip_in_short_text_never_loses_the_serial(
+  format: Format,
+  serial: Int,
+  count: Size,
+  meant: [u8],
+  typed: Str,
+  open: [Int],
+) {
+  spec alphabet = format.checker.alphabet.bytes
+
+  require 0 <= serial < format.serial_count, open.has(serial)
+  require zeros(alphabet, count) + kept(alphabet, meant) == format.ticket_of(serial)
+  require kept(alphabet, meant).size >= 2
+  require is_near(first_bytes_of(typed.bytes), meant)
+  require 2 <= kept(alphabet, typed.bytes).size < format.length
+
+  claim format.suggest(typed, open).has(serial)
+
+  only_first_bytes_count(alphabet, typed.bytes)
+  skipping_keeps_text_near(alphabet, first_bytes_of(typed.bytes), meant)
+  prove format.ticket_of(serial)[count..] == kept(alphabet, meant)
 }
 
 proof fn a_slip_makes_no_other_ticket(format: Format, ticket: [u8], typed: [u8], at: Int) {

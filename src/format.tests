@@ -390,6 +390,20 @@ test "short text with one wrong key or swap is never misread, and is always sugg
   }
 }
 
+test "short text with any one slip is always suggested" (number: Int, places: u8) {
+  format = any_format()
+  model = format.model()
+  serial = number.floor_mod(format.checker.alphabet.size.pow(Int(places) % format.length))
+  keys = (format.checker.alphabet.first_bytes(10) + "aZ -é").char_list()
+  for meant in model.shortenings_of(model.characters_of(serial) else panic("it fits")) {
+    for slip in plain.slips_of(meant, keys) {
+      typed = plain.text_of(slip)
+      is_short = 2 <= model.characters_in(typed).size < format.length
+      if is_short { expect format.suggest(typed, [serial]) == [serial] }
+    }
+  }
+}
+
 test "two short tickets with a space between them are only read if they make up the full length" {
   format = desk()
   tickets = List.filled_by(100, serial => without_zeros(format.print(serial).replace("-", ""), 2))

@@ -152,12 +152,30 @@ pub fn Format.read(self, typed: Str) -> Reading {
   :serial(serial, @length() - left.size)
 }
 
+// Returns the ticket, and all that leaving out its leading zeros can make of it.
+pub fn Format.shortenings_of(self, ticket: [Char]) -> List<List<Char>> {
+  var rest = copy ticket
+  var shortenings: List<List<Char>> = [rest]
+  while rest.size > 2 and rest[0] == Char(@alphabet[0]) {
+    _ = rest.remove(0)
+    shortenings.push(rest)
+  }
+
+  shortenings
+}
+
 pub fn Format.suggest(self, typed: Str, open: [Int]) -> List<Int> {
   left = @characters_in(typed).map(((_, c)) => c)
   Set.of(open).keys().sorted().filter(serial => {
-    @characters_of(serial) is some(ticket)
-      and [left, @with_zeros(left)].any(text => text == ticket or slips_of(ticket, text).has(text))
+    ticket = @characters_of(serial) else return false
+    is_near(left, ticket)
+      or is_near(@with_zeros(left), ticket)
+      or (2 <= left.size < @length() and @shortenings_of(ticket).any(meant => is_near(left, meant)))
   })
+}
+
+fn is_near(typed: [Char], meant: [Char]) -> Bool {
+  typed == meant or slips_of(meant, typed).has(typed)
 }
 
 // Returns everything that one slip can make of a ticket, if a wrong key is one of `keys`.

@@ -30,8 +30,20 @@ pub proof fn only_first_bytes_count(alphabet: [u8], typed: [u8]) {
   if typed.size > 0 { only_first_bytes_count(alphabet, typed[..typed.size - 1]) }
 }
 
+pub proof fn skipping_keeps_text_near(alphabet: [u8], typed: [u8], meant: [u8]) {
+  require is_near(typed, meant)
+
+  claim is_near(kept(alphabet, typed), kept(alphabet, meant))
+
+  prove every at in 0..=meant.size {
+    if is_slip_at(typed, meant, at) { is_near(kept(alphabet, typed), kept(alphabet, meant)) }
+  } by {
+    if is_slip_at(typed, meant, at) { skipping_adds_no_slip(alphabet, typed, meant, at) }
+  }
+}
+
 // A slip may become another kind, or none. A dash that's typed as a digit is an added character.
-pub proof fn skipping_adds_no_slip(alphabet: [u8], typed: [u8], printed: [u8], at: Int) {
+proof fn skipping_adds_no_slip(alphabet: [u8], typed: [u8], printed: [u8], at: Int) {
   require is_slip_at(typed, printed, at)
 
   claim is_near(kept(alphabet, typed), kept(alphabet, printed))
