@@ -1,7 +1,9 @@
 # Notes
 
 ## Open questions
-None.
+- **Does leaving out every zero count, if just one character remains?** We take it not to in rule 16,
+  since the ticket asks for at least two when suggesting. It only matters for serial 0, with a supplied
+  table in which 0·0 isn't 0. If its ticket is 000-001, then "12", typed for "1", doesn't suggest it.
 
 ## Rules that must always hold
 1. A valid ticket with one character changed is never valid, even if that's the check character.
@@ -27,6 +29,8 @@ None.
     never changes what's accepted, nor the serial or the reason.
 15. Short text is only read if each of its breaks is where the layout has a space or a dash, counting
     from the right. Text of the full length may have breaks anywhere.
+16. If leaving out a ticket's leading zeros, down to two characters, and then making one slip gives
+    short text, the ticket's own serial, if open, is always suggested.
 
 ## Other rules
 - An empty number can be issued. Its ticket is just the check character.

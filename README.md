@@ -114,18 +114,22 @@ that's one character short, and whose check character matches with a zero put ba
 **Suggesting.** The text is skipped and its case is changed as in reading. A serial is suggested exactly
 when what's left equals its ticket's characters, or differs from them by one slip: one character
 changed, dropped or added, or two neighbours swapped. A character outside the alphabet, even é, counts
-as one. Short text also suggests all that it would with its zeros put back, so with 0 to 99 open, "79"
-suggests 7, 8, 57 and 70. The open serials may be in any order, and those that don't fit are ignored.
-You get every match, smallest first and each once. Let the clerk choose, since even a single match is
-only a guess.
+as one, and breaks make no difference.
+
+Short text also suggests all that it would with its zeros put back, and each serial whose ticket is
+within one slip of it once some or all of the ticket's leading zeros are left out, with at least two
+characters remaining. So with 0 to 99 open, "79" suggests 7, 8, 57, 70 and 79. And "409", typed for
+"4079", suggests 407 if that's open.
+
+The open serials may be in any order, and those that don't fit are ignored. You get every match,
+smallest first and each once. Let the clerk choose, since even a single match is only a guess.
 
 ## Slips that can be missed
 A checker always catches one changed character, or one swap of neighbours. A format also catches one
 added or dropped character, by the length, if the ticket is typed with all its zeros. The length can't
 catch one in short text, so "780", typed for "78", reads as 78 and not 7. And a ticket with two or more
 characters dropped is taken for short text. With ten symbols, about one in ten of those is read as
-another serial. After a character is added or dropped in short text, `suggest` usually misses the right
-serial too: "409", typed for "4079", doesn't suggest 407.
+another serial.
 
 With the tables found here:
 - An extra 0 (the alphabet's first character) at either end is never caught by `is_valid`, so 0407213
@@ -178,8 +182,10 @@ Tickets, for every checker and every length:
 Formats, for every checker and layout:
 - Every serial that fits prints a ticket that reads back as that serial (proved.stet).
 - A ticket that's typed with all its zeros and one slip, even at a space or a dash, is refused or read
-  as its own serial. That serial, if open, is always suggested (proved.stet). Neither holds for every
-  slip in short text: see "Slips that can be missed".
+  as its own serial. That serial, if open, is always suggested (proved.stet). Short text with a slip
+  may be misread: see "Slips that can be missed".
+- If leading zeros are left out, with at least two characters remaining, and one slip then gives short
+  text, the ticket's own serial, if open, is always suggested (proved.stet).
 - Short text that's accepted gives the same serial as it does with its zeros typed out. If two or more
   zeros are left out, two or more characters remain, and it has no break in the wrong place, it's
   accepted whenever the full text is (proved.stet).
@@ -190,8 +196,8 @@ Formats, for every checker and layout:
   dropped (proved.stet).
 - `Format(…)`, `print` and `read` succeed exactly when the rules above say so, and give what those say.
   A refused layout or text gets the first reason that applies, with the right position or counts.
-- `suggest` gives exactly the open serials that fit and are within one slip of the text, or of short
-  text with its zeros put back, smallest first and each once.
+- `suggest` gives exactly the open serials that fit and that "Suggesting" describes, smallest first and
+  each once.
 - `read_counting_zeros` accepts the same text as `read`, with the same serial or reason. Its count is
   the ticket's length less the characters that counted. The serial's ticket is exactly that many zeros
   and then those characters (proved.stet).
@@ -250,7 +256,7 @@ proved never to be reached.
 - No table exists for two or six symbols, which a test shows by trying them all. That one exists for
   every other size is Damm's theorem, which we take on trust.
 - Short text with one character typed as another that isn't skipped, or two neighbours swapped, is never
-  read as another serial, and its own serial, if open, is suggested.
+  read as another serial.
 - Which `Flaw` or `BadAlphabet` is reported when there are several, the numbers in a `BadSerial`,
   and the wording of the messages.
 

@@ -237,7 +237,7 @@ pub fn Format.read_counting_zeros(self, typed: Str) -> Reading fails BadTicket {
 
 // Returns the open serials whose tickets are within one slip of what was typed, smallest first and
 // each once. It skips and changes case as `read` does, and ignores serials that don't fit. Short
-// text is tried both as it is and with its zeros put back.
+// text is also tried with its zeros put back, and against tickets with theirs left out.
 pub fn Format.suggest(self, typed: Str, open: [Int]) -> List<Int> {
   spec left = kept(@checker.alphabet.bytes, typed.bytes)
 
@@ -245,7 +245,9 @@ pub fn Format.suggest(self, typed: Str, open: [Int]) -> List<Int> {
     result.has(serial)
       == (open.has(serial)
         and 0 <= serial < @serial_count
-        and (is_near(left, @ticket_of(serial)) or is_near(@with_zeros(left), @ticket_of(serial))))
+        and (is_near(left, @ticket_of(serial))
+          or is_near(@with_zeros(left), @ticket_of(serial))
+          or (2 <= left.size < @length and @is_near_without_zeros(left, @ticket_of(serial)))))
   }
 
   claim every at in 1..result.size { result[at - 1] < result[at] }
@@ -258,12 +260,26 @@ pub fn Format.suggest(self, typed: Str, open: [Int]) -> List<Int> {
   var serials = open.filter(serial => {
     if not @fits(serial) { return false }
     ticket = @characters_of(serial)
-    is_within_a_slip(characters, ticket) or (is_short and is_within_a_slip(full, ticket))
+    if is_within_a_slip(characters, ticket) { return true }
+    is_short and (is_within_a_slip(full, ticket) or @may_be_short_for(characters, ticket))
   })
 
   serials.sort()
   serials.dedup()
   serials
+}
+
+// Whether the characters are within one slip of the ticket without one or more of its leading
+// zeros.
+fn Format.may_be_short_for(self, characters: [u8], ticket: [u8]) -> Bool {
+  claim result == @is_near_without_zeros(characters, ticket)
+
+  for at in 0..ticket.size - min_typed {
+    if ticket[at] != @checker.alphabet[0] { return false }
+    if is_within_a_slip(characters, ticket[at + 1..]) { return true }
+  }
+
+  false
 }
 
 // Whether each break in short text, which has `found` characters, is one that the layout has.
@@ -396,6 +412,14 @@ pub spec fn Format.is_ticket(self, characters: [u8]) -> Bool {
 pub spec fn Format.with_zeros(self, characters: [u8]) -> [u8] {
   if not 2 <= characters.size < @length { return characters }
   zeros(@checker.alphabet.bytes, @length - characters.size) + characters
+}
+
+// At least two of the ticket's characters have to remain.
+spec fn Format.is_near_without_zeros(self, characters: [u8], ticket: [u8]) -> Bool {
+  any count in 1..=ticket.size - 2 {
+    (every byte in ticket[..count] { byte == @checker.alphabet[0] })
+      and is_near(characters, ticket[count..])
+  }
 }
 
 // Whether the layout has a space or a dash with this many #s to its right.

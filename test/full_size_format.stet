@@ -28,9 +28,9 @@ fn main() {
 
   short = "7" + " ".repeat(huge) + "8"
   if refusal(format, short) != BadTicket.wrong_length(2, 6) { panic("the break should be found") }
-  if format.suggest(short, open) != [7] { panic("the short ticket should be suggested") }
-  if format.suggest("79", open) != [7, 8, 57, 70, 407, 3007, 20007] {
-    panic("the slip in the short ticket should be tried with its zeros")
+  if format.suggest(short, open) != [7, 71, 78] { panic("the short ticket should be suggested") }
+  if format.suggest("79", open) != [7, 8, 57, 70, 79, 407, 3007, 20007] {
+    panic("the slip in the short ticket should be tried with and without its zeros")
   }
 
   nines = "9".repeat(huge)
