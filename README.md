@@ -124,12 +124,30 @@ characters remaining. So with 0 to 99 open, "79" suggests 7, 8, 57, 70 and 79. A
 The open serials may be in any order, and those that don't fit are ignored. You get every match,
 smallest first and each once. Let the clerk choose, since even a single match is only a guess.
 
+**Widening a layout.** Adding just one # stops printed tickets from being read, since they're then one
+zero short. Add two or more at once, at the far left, and keep each space and dash where it is, counting
+from the right. So "###-###" can become "#####-###" or "##-###-###", but not "####-###" or "####-####".
+Keep the same checker. Its table needs 0·0 to be 0, as it is in all those found here and in the
+published one.
+
+The old tickets are then short text, with its limits, so a desk that confirms short text asks about
+each of them.
+
 ## Slips that can be missed
 A checker always catches one changed character, or one swap of neighbours. A format also catches one
-added or dropped character, by the length, if the ticket is typed with all its zeros. The length can't
-catch one in short text, so "780", typed for "78", reads as 78 and not 7. And a ticket with two or more
-characters dropped is taken for short text. With ten symbols, about one in ten of those is read as
-another serial.
+added or dropped character, by the length, if the ticket is typed with all its zeros. The rest of these
+may be read as another serial:
+- Short text with a character added or dropped. "780", typed for "78", reads as 78 and not 7.
+- The same, but more often, in a wide layout. "40790", typed for "4079", is refused with "###-###", and
+  reads as 4079 with "####-####-####-####". For serials 1 to 999, 0.6% of added digits are misread with
+  the first, and 8% with the second.
+- A ticket with two or more characters dropped, which is taken for short text. With ten symbols, about
+  one in ten of those is misread.
+- Two short tickets typed together, if they make up the full length, or have no break in the wrong
+  place. "120 135", for 12 and 13, reads as 12013, and "7878" as 787.
+
+A desk that confirms short text gets to ask about those that are short. It isn't warned of one that
+makes up the full length, like "120 135".
 
 With the tables found here:
 - An extra 0 (the alphabet's first character) at either end is never caught by `is_valid`, so 0407213

@@ -44,3 +44,28 @@ test "a format misses an extra zero at the end of short text, as the README warn
   format = Format(Checker("0123456789"), "###-###")
   expect format.read("78") == 7 and format.read("780") == 78
 }
+
+test "two short tickets are read as a third where the README warns that they are" {
+  format = Format(Checker("0123456789"), "###-###")
+  expect format.read("120") == 12 and format.read("135") == 13
+  expect format.read_counting_zeros("120 135") == Reading { serial: 12013, zeros_put_back: 0 }
+  expect format.read_counting_zeros("7878") == Reading { serial: 787, zeros_put_back: 2 }
+}
+
+test "a wide layout misreads more added digits, as the README warns" {
+  checker = Checker("0123456789")
+  expect Format(checker, "###-###").read("40790") fails BadTicket.wrong_length(5, 6)
+  expect Format(checker, "####-####-####-####").read("40790") == 4079
+}
+
+test "printed tickets are still read after two or more #s are added at the left" {
+  checker = Checker(each("0123456789", "0123456789X", "0123456789AB"))
+  narrow = Format(checker, "###-###")
+  wide = Format(checker, each("#####-###", "##-###-###", "######-###"))
+  for serial in 0..narrow.serial_count by 7 { expect wide.read(narrow.print(serial)) == serial }
+}
+
+test "printed tickets aren't read after just one # is added, or the dash is moved" {
+  wide = Format(Checker("0123456789"), each("####-###", "###-####", "####-####"))
+  expect wide.read("407-213") fails BadTicket.wrong_length(6, wide.length)
+}
