@@ -38,6 +38,8 @@ fn main() {
     ticket = format.print(open[1])
     time_suggesting(format, open, "a ticket", ticket)
     time_suggesting(format, open, "short text", ticket.last_bytes(3))
+    lowest = List.filled_by(open_count, i => Int(i))
+    time_suggesting(format, lowest, "short text, from the lowest serials", ticket.last_bytes(3))
     time_suggesting(format, open, "100 MB of spaces and a ticket", " ".repeat(100_000_000) + ticket)
     time_suggesting(format, open, "100 MB of digits", "7".repeat(100_000_000))
   }

@@ -276,7 +276,10 @@ fn Format.may_be_short_for(self, characters: [u8], ticket: [u8]) -> Bool {
 
   for at in 0..ticket.size - min_typed {
     if ticket[at] != @checker.alphabet[0] { return false }
-    if is_within_a_slip(characters, ticket[at + 1..]) { return true }
+
+    // A wide ticket may have many zeros, and most of its ends are too long to be worth comparing.
+    rest = ticket[at + 1..]
+    if rest.size <= characters.size + 1 and is_within_a_slip(characters, rest) { return true }
   }
 
   false
