@@ -183,9 +183,10 @@ checker for up to 13 symbols takes about 30 µs.
 bench/year.stet times a year of tickets, which is 60 million issued and 300 million checks, in about
 2.3 s. bench/main.stet times the searches, and tickets that all have one length.
 
-A format reads 15 to 45 million tickets a second, short or full, and suggests from 100,000 open ones in
-4 to 14 ms. Suggesting stops as soon as the text has too many characters, but what's skipped takes about
-1.5 ms for each megabyte. bench/format.stet times those.
+A format reads 15 to 45 million tickets a second. Short text takes a second pass, for its breaks, and
+the longest is read at 13 to 23 million. It suggests from 100,000 open tickets in 4 to 14 ms. Suggesting
+stops as soon as the text has too many characters, but what's skipped takes about 1.5 ms for each
+megabyte. bench/format.stet times those.
 
 ## What's proved
 Tickets, for every checker and every length:
