@@ -165,7 +165,6 @@ pub proof fn a_slip_in_short_text_never_loses_the_serial(
 
   only_first_bytes_count(alphabet, typed.bytes)
   skipping_keeps_text_near(alphabet, first_bytes_of(typed.bytes), meant)
-  prove format.ticket_of(serial)[count..] == kept(alphabet, meant)
 }
 
 proof fn a_slip_makes_no_other_ticket(format: Format, ticket: [u8], typed: [u8], at: Int) {
