@@ -135,7 +135,7 @@ each of them.
 
 ## Slips that can be missed
 A checker always catches one changed character, or one swap of neighbours. A format also catches one
-added or dropped character, by the length, if the ticket is typed with all its zeros. The rest of these
+added or dropped character, by the length, if the ticket is typed with all its zeros. But these
 may be read as another serial:
 - Short text with a character added or dropped. "780", typed for "78", reads as 78 and not 7.
 - The same, but more often, in a wide layout. "40790", typed for "4079", is refused with "###-###", and
