@@ -160,6 +160,8 @@ test "an alphabet with no table says why" {
 }
 
 test "a refusal's message says what to mend" {
+  expect "{BadAlphabet.empty}" == "the alphabet is empty"
+  expect "{BadAlphabet.not_ascii(4)}" == "the alphabet's character at byte 4 isn't ASCII"
   expect "{BadAlphabet.repeated(3)}" == "the alphabet's character at byte 3 repeats an earlier one"
   expect "{BadAlphabet.wrong_size(4, 3)}" == "the alphabet has 4 symbols, but the table is for 3"
   expect "{NotInAlphabet { at: 2 }}" == "the character at byte 2 isn't in the alphabet"

@@ -77,6 +77,14 @@ test "a serial is printed in the layout, with its check character" {
   expect format_of(alphabet, layout).print(serial) == ticket
 }
 
+test "a # in the layout is a place for a character, even if the alphabet has #" {
+  format = format_of("01#", "##-##")
+  expect format.serial_count == 27
+
+  (serial, ticket) = each((5, "01-#1"), (26, "##-##"))
+  expect format.print(serial) == ticket and format.read(ticket) == serial
+}
+
 test "a serial that's negative or doesn't fit is refused" {
   serial = each(100_000, -1, Int.max_value(), Int.min_value())
   expect desk().print(serial) fails BadSerial { serial, serial_count: 100_000 }
@@ -193,6 +201,40 @@ test "short text may have the layout's breaks, counting from the right" {
     == Reading { serial, zeros_put_back }
 }
 
+test "short text may have any of a layout's several breaks, and no other" {
+  eight = format_of(digits, "##-###-###")
+  expect eight.print(40721) == "00-407-213"
+  expect eight.read_counting_zeros("407-213") == Reading { serial: 40721, zeros_put_back: 2 }
+  expect eight.read("0-407-213") fails :wrong_length(7, 8)  // This is one zero short.
+  expect eight.read("40-72-13") fails :wrong_length(6, 8)
+
+  sixteen = format_of(digits, "####-####-####-####")
+  expect sixteen.read_counting_zeros(each("9081-7263-5441", "9081 72635441"))
+    == Reading { serial: 90_817_263_544, zeros_put_back: 4 }
+  expect sixteen.read("908-17263-5441") fails :wrong_length(12, 16)
+}
+
+test "short text is read by the same rules with the published table" {
+  format = Format(Checker.with_table(digits, Table.from_weak_rows(plain.published_rows)), "###-###")
+  expect format.print(572) == "005-724"
+  expect format.read_counting_zeros("5-724") == Reading { serial: 572, zeros_put_back: 2 }
+  expect format.read("57-24") fails :wrong_length(4, 6)
+  expect format.read("524") fails :wrong_check_character
+}
+
+test "short text is checked with its zeros put back, even if 0·0 isn't 0" {
+  checker = Checker.with_table("012", Table.from_rows([[1, 2, 0], [0, 1, 2], [2, 0, 1]]))
+  format = Format(checker, "#####")
+  expect format.print(0) == "00002"
+  expect format.read_counting_zeros("02") == Reading { serial: 0, zeros_put_back: 3 }
+}
+
+test "with two #s, no text is short" {
+  format = format_of(digits, "##")
+  expect format.read_counting_zeros("7 8") == Reading { serial: 7, zeros_put_back: 0 }
+  expect format.read("8") fails :wrong_length(1, 2)
+}
+
 test "text of the full length may have breaks anywhere" {
   (typed, serial) = each((" 40 72 13", 40721), ("120 135", 12013))
   expect desk().read_counting_zeros(typed) == Reading { serial, zeros_put_back: 0 }
@@ -225,6 +267,11 @@ test "what's in the alphabet isn't skipped" {
   expect format.print(10).starts_with("000 0-")
   expect format.read(format.print(10)) == 10
   expect format.read(format.print(10) + "-") fails :wrong_length(7, 6)
+}
+
+test "a no-break space isn't skipped, and a combining accent is a character of its own" {
+  expect desk().read("407\u{A0}213") fails :not_in_alphabet(3)
+  expect desk().read("407-2e\u{301}3") fails :not_in_alphabet(5)
 }
 
 test "a refused ticket's message says what's wrong" {
@@ -286,6 +333,29 @@ test "text that's one short suggests both ways, and each serial once" {
   // 040-713 matches both ways. 040-729 matches only with the zero, and 407-213 only without.
   expect desk().suggest("40713", [40721, 4072, 4071]) == [4071, 40721]
   expect desk().suggest("40721", [40721, 4072, 4071]) == [4072, 40721]
+}
+
+test "refused short text suggests its serial with the published table too" {
+  format = Format(Checker.with_table(digits, Table.from_weak_rows(plain.published_rows)), "###-###")
+  expect format.suggest(each("57-24", "524"), [572]) == [572]
+}
+
+test "at least two of a ticket's characters remain when its zeros are left out" {
+  checker = Checker.with_table("012", Table.from_rows([[1, 2, 0], [0, 1, 2], [2, 0, 1]]))
+  format = Format(checker, "#####")
+
+  // Serial 0's ticket is 00002. "12" is one slip from "02", but "21" is only one slip from "2".
+  expect format.suggest("12", [0]) == [0]
+  expect format.suggest(each("21", "2"), [0]).is_empty()
+}
+
+test "with two #s, one character suggests each ticket that has it" {
+  expect format_of(digits, "##").suggest("8", List.filled_by(10, i => Int(i))) == [7, 8]
+}
+
+test "a no-break space is one slip, and a letter with a combining accent is two" {
+  expect desk().suggest("407\u{A0}213", [40721]) == [40721]
+  expect desk().suggest("407-2e\u{301}3", [40721]).is_empty()
 }
 
 test "open serials may be in any order, repeat, or not fit" {

@@ -56,6 +56,9 @@ test "any rows at all are judged as the definitions say" (rows: List<List<Int>>)
 
 test "a flaw's message says where it is" {
   expect "{Flaw.bad_size(0)}" == "a table has from 1 to 128 rows, and this one has 0"
+  expect "{Flaw.not_square(1)}" == "row 1 doesn't have as many entries as the table has rows"
   expect "{Flaw.out_of_range(1, 2)}" == "the entry in row 1, column 2 isn't a row's number"
+  expect "{Flaw.repeat_in_row(0)}" == "row 0 repeats an entry"
+  expect "{Flaw.repeat_in_column(0)}" == "column 0 repeats an entry"
   expect "{Flaw.misses_swap(0, 2, 1)}" == "from row 0, the table misses a swap of 2 and 1"
 }
