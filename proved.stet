@@ -159,7 +159,7 @@ pub proof fn a_slip_in_short_text_never_loses_the_serial(
   require zeros(alphabet, count) + kept(alphabet, meant) == format.ticket_of(serial)
   require kept(alphabet, meant).size >= 2
   require is_near(first_bytes_of(typed.bytes), meant)
-  require 2 <= kept(alphabet, typed.bytes).size < format.length
+  require format.is_short_text(kept(alphabet, typed.bytes))
 
   claim format.suggest(typed, open).has(serial)
 

@@ -7,7 +7,7 @@ import ./method { is_alphabet }
 import ./numerals {
   digits_of, leading_zeros_add_nothing, only_zeros_make_zero, spell, value_of, zeros,
 }
-import ./quasigroup { SymbolCount }
+import ./quasigroup { Symbol, SymbolCount }
 import ./slips { is_near, is_slip_at, is_within_a_slip }
 import ./typing {
   Meaning, is_continuation, is_foreign, is_skipped, kept, kept_of_joined, meanings_in,
@@ -159,24 +159,23 @@ pub fn Format.read(self, typed: Str) -> Size fails BadTicket {
 // character that was typed. Leading zeros may be left out, but not just one, since that looks like
 // a dropped character. Such short text may only have breaks where the layout does.
 pub fn Format.read_counting_zeros(self, typed: Str) -> Reading fails BadTicket {
-  spec left = kept(@checker.alphabet.bytes, typed.bytes)
+  spec alphabet = @checker.alphabet.bytes
+  spec left = kept(alphabet, typed.bytes)
   spec full = @with_zeros(left)
-  spec has_no_foreign = every byte in typed.bytes { not is_foreign(@checker.alphabet.bytes, byte) }
+  spec has_no_foreign = every byte in typed.bytes { not is_foreign(alphabet, byte) }
   spec is_broken = left.size < @length and @has_stray_break(typed.bytes)
 
   claim succeeds
     == (has_no_foreign and not is_broken and @is_ticket(full) and not @is_ambiguous(left))
-  claim if succeeds {
-    result.serial == value_of(@checker.alphabet.bytes, full[..@length - 1])
-  }
+  claim if succeeds { result.serial == value_of(alphabet, full[..@length - 1]) }
 
   claim if succeeds { result.serial < @serial_count }
   claim if succeeds { result.zeros_put_back == @length - left.size }
   claim if fails BadTicket(reason) {
     match reason {
       :not_in_alphabet(at) => at < typed.size
-        and is_foreign(@checker.alphabet.bytes, typed[at])
-        and every earlier in 0..at { not is_foreign(@checker.alphabet.bytes, typed[earlier]) }
+        and is_foreign(alphabet, typed[at])
+        and every earlier in 0..at { not is_foreign(alphabet, typed[earlier]) }
       :wrong_length(found, wanted) => has_no_foreign
         and found == left.size
         and wanted == @length
@@ -189,51 +188,84 @@ pub fn Format.read_counting_zeros(self, typed: Str) -> Reading fails BadTicket {
   claim never allocates
   claim never panics
 
+  scan = @scan(typed)  // This fails with `not_in_alphabet`.
+  has_good_shape = @has_good_shape(typed, scan.found)
+  is_valid = has_good_shape and @checker.is_valid(scan.padded_to(@length))
+  is_one_zero_short = is_valid and @may_have_lost_a_character(scan)
+  proof only_zeros_make_zero(alphabet, left)
+  prove is_one_zero_short == (has_good_shape and @is_ambiguous(left))
+
+  if not has_good_shape or is_one_zero_short { fail :wrong_length(scan.found, @length) }
+  if not is_valid { fail :wrong_check_character }
+
+  proof leading_zeros_add_nothing(alphabet, @length - left.size, left[..left.size - 1])
+  Reading { serial: scan.serial, zeros_put_back: @length - scan.found }
+}
+
+// What one pass over typed text finds. Any characters beyond a ticket's length are only counted.
+type Scan {
+  found: Size = 0,           // How many characters count.
+  serial: Int = 0,           // The number that all but the last of them spell.
+  check_symbol: Symbol = 0,  // The last one's position in the alphabet.
+
+  // The first half is zeros and the characters follow, so putting zeros back needs no copying.
+  padded: [u8; 2 * max_length],
+}
+
+// Skips and changes case, and refuses the first character that isn't in the alphabet.
+inline fn Format.scan(self, typed: [u8]) -> Scan fails BadTicket {
+  claim if succeeds { @is_scan_of(result, kept(@checker.alphabet.bytes, typed)) }
+
   alphabet = @checker.alphabet.bytes
+  var scan = Scan { padded: [alphabet[0]; 2 * max_length] }
+  for at, byte in typed {
+    invariant @is_scan_of(scan, kept(alphabet, typed[..at]))
 
-  // What's typed goes in the second half, so any zeros that were left out are already before it.
-  var characters = [alphabet[0]; 2 * max_length], found = 0, serial = 0
-  for at, byte in typed.bytes {
-    invariant found == kept(alphabet, typed.bytes[..at]).size
-    invariant every zero in 0..max_length { characters[zero] == alphabet[0] }
-    invariant characters[max_length..max_length + min(found, @length)]
-      == kept(alphabet, typed.bytes[..at])[..min(found, @length)]
-    invariant serial
-      == value_of(alphabet, kept(alphabet, typed.bytes[..at])[..min(found, @length - 1)])
-
-    proof power_grows_with_exponent(alphabet.size, found, @length - 1)
+    proof power_grows_with_exponent(alphabet.size, scan.found, @length - 1)
     match @meanings[byte] {
+      :symbol(x, character) => {
+        if scan.found < @length {
+          scan.padded[max_length + scan.found] = character
+
+          // The one before this wasn't the last after all, so it joins the serial.
+          scan.serial = scan.serial * alphabet.size + scan.check_symbol
+          scan.check_symbol = x
+        }
+
+        scan.found += 1
+      }
       :skipped => {}
       // Everything before this is ASCII, so `at` counts characters as well as bytes.
       :foreign => fail :not_in_alphabet(at)
-      :symbol(x) => {
-        if found < @length { characters[max_length + found] = alphabet[x] }
-        if found < @length - 1 { serial = serial * alphabet.size + x }
-        found += 1
-      }
     }
   }
 
-  if not min_typed <= found <= @length { fail :wrong_length(found, @length) }
-
-  // Two valid tickets are valid again when they're joined, so only the break gives them away.
-  if found < @length and not @breaks_fit(typed, found) { fail :wrong_length(found, @length) }
-
-  end = max_length + found
-  prove characters[end - @length..end] == full
-  if not @checker.is_valid(characters[end - @length..end]) { fail :wrong_check_character }
-  if found == @length { return Reading { serial, zeros_put_back: 0 } }
-
-  // Short text was all added up, including its check character. Unless it's all zeros, text that's
-  // one short is also another serial's ticket with a character dropped, which mustn't be misread.
-  prove serial == value_of(alphabet, left)
-  proof only_zeros_make_zero(alphabet, left)
-  if found == @length - 1 and serial != 0 { fail :wrong_length(found, @length) }
-
-  proof leading_zeros_add_nothing(alphabet, @length - found, left[..found - 1])
-  prove serial / alphabet.size == value_of(alphabet, left[..found - 1])
-  Reading { serial: serial / alphabet.size, zeros_put_back: @length - found }
+  scan
 }
+
+// Whether the text has the full length, or is short and only has breaks where the layout does. Two
+// valid tickets are valid again when they're joined, so only the break gives them away.
+inline fn Format.has_good_shape(self, typed: [u8], found: Size) -> Bool {
+  found == @length or (@is_short(found) and @breaks_fit(typed, found))
+}
+
+// Text that's one character short may be a ticket without one zero. But unless it's all zeros, it's
+// also another serial's ticket with a character dropped, which mustn't be misread.
+inline fn Format.may_have_lost_a_character(self, scan: Scan) -> Bool {
+  scan.found == @length - 1 and (scan.serial != 0 or scan.check_symbol != 0)
+}
+
+// Returns the characters with zeros put back on the left, to make up the length.
+inline fn Scan.padded_to(self, length: Length) -> [u8] {
+  require @found <= length
+
+  end = max_length + @found
+  @padded[end - length..end]
+}
+
+// Whether text with this many characters is short, so that it may be a ticket without its leading
+// zeros.
+fn Format.is_short(self, found: Size) -> Bool { min_typed <= found < @length }
 
 // Returns the open serials whose tickets are within one slip of what was typed, smallest first and
 // each once. It skips and changes case as `read` does, and ignores serials that don't fit. Short
@@ -247,14 +279,14 @@ pub fn Format.suggest(self, typed: Str, open: [Int]) -> List<Int> {
         and 0 <= serial < @serial_count
         and (is_near(left, @ticket_of(serial))
           or is_near(@with_zeros(left), @ticket_of(serial))
-          or (2 <= left.size < @length and @is_near_without_zeros(left, @ticket_of(serial)))))
+          or (@is_short_text(left) and @is_near_without_zeros(left, @ticket_of(serial)))))
   }
 
   claim every at in 1..result.size { result[at - 1] < result[at] }
   claim never panics
 
   characters = @characters_in(typed) else return []
-  is_short = min_typed <= characters.size < @length
+  is_short = @is_short(characters.size)
   left_out = if is_short { @length - characters.size } else { 0 }
   full = List.filled(left_out, @checker.alphabet[0]) + characters
   var serials = open.filter(serial => {
@@ -322,7 +354,7 @@ fn Format.characters_in(self, typed: [u8]) -> List<u8>? {
     match @meanings[byte] {
       :skipped => {}
       :foreign => characters.push(byte)
-      :symbol(x) => characters.push(@checker.alphabet[x])
+      :symbol(_, character) => characters.push(character)
     }
 
     if characters.size > @length + 1 { return none }
@@ -406,14 +438,26 @@ spec fn laid_out(layout: [u8], characters: [u8]) -> [u8] {
     + [if last == '#' { characters.get(places_in(before)) else last } else { last }]
 }
 
+spec fn Format.is_scan_of(self, scan: Scan, characters: [u8]) -> Bool {
+  alphabet = @checker.alphabet.bytes
+  stored = characters[..min(characters.size, @length)]
+  scan.found == characters.size
+    and (every at in 0..max_length { scan.padded[at] == alphabet[0] })
+    and scan.padded[max_length..max_length + stored.size] == stored
+    and scan.serial == value_of(alphabet, stored[..max(stored.size - 1, 0)])
+    and scan.serial * alphabet.size + scan.check_symbol == value_of(alphabet, stored)
+}
+
 // Whether these are the characters of some serial's ticket.
 pub spec fn Format.is_ticket(self, characters: [u8]) -> Bool {
   characters.size == @length and @checker.state_after(characters) == 0
 }
 
+pub spec fn Format.is_short_text(self, characters: [u8]) -> Bool { 2 <= characters.size < @length }
+
 // Short text with its zeros put back, and any other text as it is.
 pub spec fn Format.with_zeros(self, characters: [u8]) -> [u8] {
-  if not 2 <= characters.size < @length { return characters }
+  if not @is_short_text(characters) { return characters }
   zeros(@checker.alphabet.bytes, @length - characters.size) + characters
 }
 
