@@ -47,12 +47,12 @@ pub proof fn a_printed_ticket_reads_back(format: Format, serial: Int) {
 // and in the next law, a refusal counts as -1.
 pub proof fn full_text_keeps_its_serial(format: Format, typed: Str) {
   spec alphabet = format.checker.alphabet.bytes
-  spec left = kept(alphabet, typed.bytes)
+  spec counted = kept(alphabet, typed.bytes)
 
   require every byte in typed.bytes { not is_foreign(alphabet, byte) }
-  require left.size == format.length, format.checker.is_valid(left)
+  require counted.size == format.length, format.checker.is_valid(counted)
 
-  claim (format.read(typed) catch _ { -1 }) == value_of(alphabet, left[..left.size - 1])
+  claim (format.read(typed) catch _ { -1 }) == value_of(alphabet, counted[..counted.size - 1])
 }
 
 // Short text is accepted whenever the full text is, unless it's one zero short, is too little, or
@@ -79,16 +79,16 @@ pub proof fn short_text_reads_as_if_typed_out(format: Format, short: Str, full: 
 // whole of that serial's own ticket.
 pub proof fn only_the_counted_zeros_are_guessed(format: Format, typed: Str) {
   spec alphabet = format.checker.alphabet.bytes
-  spec left = kept(alphabet, typed.bytes)
+  spec counted = kept(alphabet, typed.bytes)
   spec outcome = some(format.read_counting_zeros(typed)) catch _ { none }
 
   claim if outcome is some(reading) {
-    format.ticket_of(reading.serial) == zeros(alphabet, reading.zeros_put_back) + left
+    format.ticket_of(reading.serial) == zeros(alphabet, reading.zeros_put_back) + counted
   }
 
   // The serial gives back its digits, and only one check character goes with those.
   if outcome is some(reading) {
-    full = format.with_zeros(left)
+    full = format.with_zeros(counted)
     ticket = format.ticket_of(reading.serial)
     last = format.length - 1
     a_value_keeps_its_digits(alphabet, full[..last])
@@ -125,20 +125,22 @@ pub proof fn a_slip_never_loses_the_serial(format: Format, serial: Int, typed: S
   alphabet = format.checker.alphabet.bytes
   printed = format.print(serial).bytes
   ticket = format.ticket_of(serial)
-  left = kept(alphabet, typed.bytes)
+  counted = kept(alphabet, typed.bytes)
 
   a_layout_is_skipped(alphabet, format.layout.bytes, ticket)
   only_first_bytes_count(alphabet, typed.bytes)
   skipping_keeps_text_near(alphabet, first_bytes_of(typed.bytes), printed)
 
-  full = format.with_zeros(left)
+  full = format.with_zeros(counted)
   prove every at in 0..=ticket.size {
-    if is_slip_at(left, ticket, at) and format.is_ticket(full) and not format.is_ambiguous(left) {
+    if is_slip_at(counted, ticket, at)
+        and format.is_ticket(full)
+        and not format.is_ambiguous(counted) {
       full == ticket
     }
   } by {
-    a_slip_makes_no_other_ticket(format, ticket, left, at)
-    a_drop_makes_no_other_ticket(format, ticket, left, at)
+    a_slip_makes_no_other_ticket(format, ticket, counted, at)
+    a_drop_makes_no_other_ticket(format, ticket, counted, at)
   }
 
   digits_keep_their_value(alphabet, serial, format.length - 1)

@@ -24,10 +24,10 @@ type Length = Int where min_length <= it <= max_length
 pub type Format {
   pub readonly checker: Checker,
   pub readonly layout: Text,
-  pub readonly length: Length,      // A ticket's characters, including the check character.
-  pub readonly serial_count: Size,  // The serials that fit go from 0 to one less than this.
-  meanings: [Meaning; 256],         // By typed byte.
-  may_break: [Bool; max_length],    // By how many of a ticket's characters are to the right.
+  pub readonly length: Length,         // A ticket's characters, including the check character.
+  pub readonly serial_count: Size,     // The serials that fit go from 0 to one less than this.
+  meanings: [Meaning; 256],            // By typed byte.
+  allowed_breaks: [Bool; max_length],  // By how many of a ticket's characters are to the right.
 }
   claim every byte in @layout.bytes { may_be_in_layout(byte, @checker.alphabet.bytes) }
   claim @length == places_in(@layout.bytes)
@@ -35,7 +35,7 @@ pub type Format {
   claim @serial_count <= max_serial_count
   claim every byte in 0..256 { @meanings[byte].is_of(u8(byte), @checker.alphabet.bytes) }
   claim every to_right in 0..max_length {
-    @may_break[to_right] == has_separator(@layout.bytes, to_right)
+    @allowed_breaks[to_right] == allows_break(@layout.bytes, to_right)
   }
 
 // Whether text with this many characters is short, so that it may be a ticket without its leading

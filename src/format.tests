@@ -465,10 +465,10 @@ test "short text with any one slip is always suggested" (number: Int, places: u8
   model = format.model()
   serial = number.floor_mod(format.checker.alphabet.size.pow(Int(places) % format.length))
   keys = (format.checker.alphabet.first_bytes(10) + "aZ -é").char_list()
-  for meant in model.shortenings_of(model.characters_of(serial) else panic("it fits")) {
+  for meant in model.shortenings_of(model.spell_ticket(serial) else panic("it fits")) {
     for slip in plain.slips_of(meant, keys) {
       typed = plain.text_of(slip)
-      is_short = 2 <= model.characters_in(typed).size < format.length
+      is_short = 2 <= model.kept_characters(typed).size < format.length
       if is_short { expect format.suggest(typed, [serial]) == [serial] }
     }
   }
@@ -532,7 +532,7 @@ test "any ticket's end, with breaks anywhere, gets the plain answers" (
 ) {
   format = any_format()
   serial = number.floor_mod(format.checker.alphabet.size.pow(Int(places) % format.length))
-  ticket = plain.text_of(format.model().characters_of(serial) else panic("it fits"))
+  ticket = plain.text_of(format.model().spell_ticket(serial) else panic("it fits"))
   for size in 0..=ticket.size {
     mask = (1 << (Int(first_break) % (size + 1))) | (1 << (Int(second_break) % (size + 1)))
     expect_plain_answers(format, with_breaks(ticket.last_bytes(size), "\n", mask), [serial])

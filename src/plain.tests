@@ -52,7 +52,7 @@ pub data Format { alphabet: Text, rows: List<List<Int>>, layout: Text }
 pub fn Format.length(self) -> Int { @layout.count("#") }
 
 // Returns what goes in place of the #s, or none if the serial doesn't fit.
-pub fn Format.characters_of(self, serial: Int) -> List<Char>? {
+pub fn Format.spell_ticket(self, serial: Int) -> List<Char>? {
   base = @alphabet.size
   if not 0 <= serial < base.pow(@length() - 1) { return none }
 
@@ -63,40 +63,40 @@ pub fn Format.characters_of(self, serial: Int) -> List<Char>? {
 }
 
 pub fn Format.print(self, serial: Int) -> Text? {
-  var left = try @characters_of(serial)
-  text_of(@layout.char_list().map(c => if c == '#' { left.remove(0) } else { c }))
+  var unused = try @spell_ticket(serial)
+  text_of(@layout.char_list().map(c => if c == '#' { unused.remove(0) } else { c }))
 }
 
-// Returns what's left after skipping and changing case, with the position that each was typed at.
-pub fn Format.characters_in(self, typed: Str) -> List<(Int, Char)> {
+// Returns the characters that count after skipping and changing case, with where each was typed.
+pub fn Format.kept_characters(self, typed: Str) -> List<(Int, Char)> {
   alphabet = @alphabet.char_list()
   upper = "ABCDEFGHIJKLMNOPQRSTUVWXYZ".char_list()
   lower = "abcdefghijklmnopqrstuvwxyz".char_list()
 
-  var left = List<(Int, Char)>()
+  var counted = List<(Int, Char)>()
   for at, c in typed.char_list() {
     other_case = (upper + lower).find(c).map(i => (lower + upper)[i]) else c
     if alphabet.has(c) {
-      left.push((at, c))
+      counted.push((at, c))
     } else if not " -\t\r\n".char_list().has(c) {
-      left.push((at, if alphabet.has(other_case) { other_case } else { c }))
+      counted.push((at, if alphabet.has(other_case) { other_case } else { c }))
     }
   }
 
-  left
+  counted
 }
 
 // Puts back the zeros of short text, and leaves any other as it is.
-pub fn Format.with_zeros(self, left: [Char]) -> List<Char> {
-  var full = copy left
+pub fn Format.with_zeros(self, counted: [Char]) -> List<Char> {
+  var full = copy counted
   while 2 <= full.size < @length() { full.insert(0, Char(@alphabet[0])) }
   full
 }
 
 // Returns every ticket that one dropped character turns into this text.
-pub fn Format.tickets_dropping_to(self, left: [Char]) -> List<List<Char>> {
-  slips_of(left, @alphabet.char_list()).filter(longer => {
-    longer.size == left.size + 1
+pub fn Format.tickets_dropping_to(self, counted: [Char]) -> List<List<Char>> {
+  slips_of(counted, @alphabet.char_list()).filter(longer => {
+    longer.size == counted.size + 1
       and longer.size == @length()
       and is_valid(@alphabet, @rows, text_of(longer))
   })
@@ -123,17 +123,17 @@ pub type Reading =
   | mismatch
 
 pub fn Format.read(self, typed: Str) -> Reading {
-  left = @characters_in(typed)
-  for (at, c) in left {
+  counted = @kept_characters(typed)
+  for (at, c) in counted {
     if not @alphabet.char_list().has(c) { return :foreign_at(at) }
   }
 
-  characters = left.map(((_, c)) => c)
+  characters = counted.map(((_, c)) => c)
   full = @with_zeros(characters)
-  if full.size != @length() { return :length(left.size, @length()) }
-  if left.size < @length()
-      and breaks_among(left.map(((at, _)) => at)).any(b => not @breaks().has(b)) {
-    return :length(left.size, @length())
+  if full.size != @length() { return :length(counted.size, @length()) }
+  if counted.size < @length()
+      and breaks_among(counted.map(((at, _)) => at)).any(b => not @breaks().has(b)) {
+    return :length(counted.size, @length())
   }
 
   ticket = text_of(full).into_bytes()
@@ -141,7 +141,7 @@ pub fn Format.read(self, typed: Str) -> Reading {
 
   // A ticket with one slip is never read as another serial.
   if @tickets_dropping_to(characters).any(other => other != full) {
-    return :length(left.size, @length())
+    return :length(counted.size, @length())
   }
 
   var serial = 0
@@ -149,7 +149,7 @@ pub fn Format.read(self, typed: Str) -> Reading {
     serial += @alphabet.size.pow(place) * (@alphabet.bytes.find(byte) else panic("it's valid"))
   }
 
-  :serial(serial, @length() - left.size)
+  :serial(serial, @length() - counted.size)
 }
 
 // Returns the ticket, and all that leaving out its leading zeros can make of it.
@@ -165,12 +165,13 @@ pub fn Format.shortenings_of(self, ticket: [Char]) -> List<List<Char>> {
 }
 
 pub fn Format.suggest(self, typed: Str, open: [Int]) -> List<Int> {
-  left = @characters_in(typed).map(((_, c)) => c)
+  counted = @kept_characters(typed).map(((_, c)) => c)
   Set.of(open).keys().sorted().filter(serial => {
-    ticket = @characters_of(serial) else return false
-    is_near(left, ticket)
-      or is_near(@with_zeros(left), ticket)
-      or (2 <= left.size < @length() and @shortenings_of(ticket).any(meant => is_near(left, meant)))
+    ticket = @spell_ticket(serial) else return false
+    is_near(counted, ticket)
+      or is_near(@with_zeros(counted), ticket)
+      or (2 <= counted.size < @length()
+        and @shortenings_of(ticket).any(meant => is_near(counted, meant)))
   })
 }
 

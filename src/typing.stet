@@ -34,7 +34,7 @@ fn meaning_of(byte: u8, alphabet: [u8]) -> Meaning {
 
 // The definitions that the claims use.
 
-// What's left of typed text after skipping and changing case, with one byte for each character.
+// The typed characters that count, after skipping and changing case, with one byte for each.
 pub spec fn kept(alphabet: [u8], typed: [u8]) -> [u8] {
   claim result.size <= typed.size
 

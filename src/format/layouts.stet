@@ -52,7 +52,14 @@ pub fn Format.new(take checker: Checker, layout: Str) -> Format fails BadLayout 
   length = Length.of(found) else fail :wrong_length(found)
   serial_count = count_serials(checker.alphabet.size, length - 1) else fail :too_many_serials
   meanings = meanings_in(checker.alphabet)
-  Format { checker, layout, length, serial_count, meanings, may_break: separators_in(layout) }
+  Format {
+    checker,
+    layout,
+    length,
+    serial_count,
+    meanings,
+    allowed_breaks: allowed_breaks_in(layout),
+  }
 }
 
 fn test_layout_characters(layout: [u8], alphabet: [u8]) fails BadLayout {
@@ -65,18 +72,18 @@ fn test_layout_characters(layout: [u8], alphabet: [u8]) fails BadLayout {
   }
 }
 
-// Returns whether the layout has a space or a dash with no #s to its right, with one, and so on.
-fn separators_in(layout: [u8]) -> [Bool; max_length] {
-  claim every to_right in 0..max_length { result[to_right] == has_separator(layout, to_right) }
+// Returns whether the layout allows a break with no #s to its right, with one, and so on.
+fn allowed_breaks_in(layout: [u8]) -> [Bool; max_length] {
+  claim every to_right in 0..max_length { result[to_right] == allows_break(layout, to_right) }
 
-  var separators = [false; max_length], to_right = 0
+  var allowed = [false; max_length], to_right = 0
   for at, byte in reverse layout {
     invariant to_right == places_in(layout[at..])
 
-    if byte == '#' { to_right += 1 } else if to_right < max_length { separators[to_right] = true }
+    if byte == '#' { to_right += 1 } else if to_right < max_length { allowed[to_right] = true }
   }
 
-  separators
+  allowed
 }
 
 // Returns how many numbers have this many digits, or none if that's more than a format may hold.
@@ -110,7 +117,7 @@ spec fn is_first_fault(layout: [u8], alphabet: [u8], at: Int) -> Bool {
     and every earlier in 0..at { may_be_in_layout(layout[earlier], alphabet) }
 }
 
-// Whether the layout has a space or a dash with this many #s to its right.
-spec fn has_separator(layout: [u8], to_right: Int) -> Bool {
+// A layout allows a break where it has a space or a dash. `to_right` counts the #s after it.
+spec fn allows_break(layout: [u8], to_right: Int) -> Bool {
   any at in 0..layout.size { layout[at] != '#' and places_in(layout[at..]) == to_right }
 }

@@ -16,7 +16,7 @@ pub fn Format.print(self, serial: Int) -> Text fails BadSerial {
 
   if not @fits(serial) { fail BadSerial { serial, serial_count: @serial_count } }
 
-  characters = @characters_of(serial)
+  characters = @spell_ticket(serial)
   var ticket = List<Ascii>(), used = 0
   for at, byte in @layout.bytes {
     invariant used == places_in(@layout.bytes[..at])
@@ -33,7 +33,7 @@ pub fn Format.print(self, serial: Int) -> Text fails BadSerial {
 }
 
 // Returns what goes in place of the #s: the serial's digits, and then their check character.
-fn Format.characters_of(self, serial: Size) -> List<u8> {
+fn Format.spell_ticket(self, serial: Size) -> List<u8> {
   claim result == @ticket_of(serial)
 
   var characters = spell(@checker.alphabet, serial, @length - 1)

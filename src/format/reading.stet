@@ -42,28 +42,27 @@ pub fn Format.read(self, typed: Str) -> Size fails BadTicket {
 // a dropped character. Such short text may only have breaks where the layout does.
 pub fn Format.read_counting_zeros(self, typed: Str) -> Reading fails BadTicket {
   spec alphabet = @checker.alphabet.bytes
-  spec left = kept(alphabet, typed.bytes)
-  spec full = @with_zeros(left)
+  spec counted = kept(alphabet, typed.bytes)
+  spec full = @with_zeros(counted)
   spec has_no_foreign = every byte in typed.bytes { not is_foreign(alphabet, byte) }
-  spec is_broken = left.size < @length and @has_stray_break(typed.bytes)
+  spec is_well_shaped =
+    counted.size == @length or (@is_short_text(counted) and not @has_stray_break(typed.bytes))
 
   claim succeeds
-    == (has_no_foreign and not is_broken and @is_ticket(full) and not @is_ambiguous(left))
+    == (has_no_foreign and is_well_shaped and @is_ticket(full) and not @is_ambiguous(counted))
   claim if succeeds { result.serial == value_of(alphabet, full[..@length - 1]) }
-
   claim if succeeds { result.serial < @serial_count }
-  claim if succeeds { result.zeros_put_back == @length - left.size }
+  claim if succeeds { result.zeros_put_back == @length - counted.size }
   claim if fails BadTicket(reason) {
     match reason {
       :not_in_alphabet(at) => at < typed.size
         and is_foreign(alphabet, typed[at])
         and every earlier in 0..at { not is_foreign(alphabet, typed[earlier]) }
       :wrong_length(found, wanted) => has_no_foreign
-        and found == left.size
+        and found == counted.size
         and wanted == @length
-        and (found < 2 or found > wanted or is_broken or @is_ambiguous(left))
-      :wrong_check_character =>
-        has_no_foreign and 2 <= left.size <= @length and not is_broken and not @is_ticket(full)
+        and (not is_well_shaped or @is_ambiguous(counted))
+      :wrong_check_character => has_no_foreign and is_well_shaped and not @is_ticket(full)
     }
   }
 
@@ -74,13 +73,13 @@ pub fn Format.read_counting_zeros(self, typed: Str) -> Reading fails BadTicket {
   has_good_shape = @has_good_shape(typed, scan.found)
   is_valid = has_good_shape and @checker.is_valid(scan.padded_to(@length))
   is_one_zero_short = is_valid and @may_have_lost_a_character(scan)
-  proof only_zeros_make_zero(alphabet, left)
-  prove is_one_zero_short == (has_good_shape and @is_ambiguous(left))
+  proof only_zeros_make_zero(alphabet, counted)
+  prove is_one_zero_short == (has_good_shape and @is_ambiguous(counted))
 
   if not has_good_shape or is_one_zero_short { fail :wrong_length(scan.found, @length) }
   if not is_valid { fail :wrong_check_character }
 
-  proof leading_zeros_add_nothing(alphabet, @length - left.size, left[..left.size - 1])
+  proof leading_zeros_add_nothing(alphabet, @length - counted.size, counted[..counted.size - 1])
   Reading { serial: scan.serial, zeros_put_back: @length - scan.found }
 }
 
@@ -136,29 +135,29 @@ inline fn Scan.padded_to(self, length: Length) -> [u8] {
 // Whether the text has the full length, or is short and only has breaks where the layout does. Two
 // valid tickets are valid again when they're joined, so only the break gives them away.
 inline fn Format.has_good_shape(self, typed: [u8], found: Size) -> Bool {
-  found == @length or (@is_short(found) and @breaks_fit(typed, found))
+  found == @length or (@is_short(found) and not @finds_stray_break(typed, found))
 }
 
-// Whether each break in short text, which has `found` characters, is one that the layout has.
-fn Format.breaks_fit(self, typed: [u8], found: Size) -> Bool {
+// Whether short text, which has `found` characters, has a break that the layout doesn't allow.
+fn Format.finds_stray_break(self, typed: [u8], found: Size) -> Bool {
   spec alphabet = @checker.alphabet.bytes
 
   proved require found == kept(alphabet, typed).size and found < @length
-  claim result == not @has_stray_break(typed)
+  claim result == @has_stray_break(typed)
 
-  var to_left = 0
+  var seen = 0
   for at, byte in typed {
-    invariant to_left == kept(alphabet, typed[..at]).size
+    invariant seen == kept(alphabet, typed[..at]).size
 
     proof kept_of_joined(alphabet, typed[..at], typed[at..])
     if @meanings[byte] is not :skipped {
-      to_left += 1
-    } else if 0 < to_left < found and not @may_break[found - to_left] {
-      return false
+      seen += 1
+    } else if 0 < seen < found and not @allowed_breaks[found - seen] {
+      return true
     }
   }
 
-  true
+  false
 }
 
 // Text that's one character short may be a ticket without one zero. But unless it's all zeros, it's
@@ -179,15 +178,15 @@ spec fn Format.is_scan_of(self, scan: Scan, characters: [u8]) -> Bool {
     and scan.serial * alphabet.size + scan.check_symbol == value_of(alphabet, stored)
 }
 
-// Whether something is skipped between two characters that count, and the layout has no space or
-// dash there, counting from the right.
+// A break is something that's skipped between two characters that count. It's stray if the layout
+// doesn't allow one there, counting from the right.
 pub spec fn Format.has_stray_break(self, typed: [u8]) -> Bool {
   alphabet = @checker.alphabet.bytes
   any at in 0..typed.size {
     is_skipped(alphabet, typed[at])
       and kept(alphabet, typed[..at]).size > 0
       and kept(alphabet, typed[at..]).size > 0
-      and not has_separator(@layout.bytes, kept(alphabet, typed[at..]).size)
+      and not allows_break(@layout.bytes, kept(alphabet, typed[at..]).size)
   }
 }
 

@@ -6,27 +6,27 @@ part of format
 // each once. It skips and changes case as `read` does, and ignores serials that don't fit. Short
 // text is also tried with its zeros put back, and against tickets with theirs left out.
 pub fn Format.suggest(self, typed: Str, open: [Int]) -> List<Int> {
-  spec left = kept(@checker.alphabet.bytes, typed.bytes)
+  spec counted = kept(@checker.alphabet.bytes, typed.bytes)
 
   claim every serial: Int {
     result.has(serial)
       == (open.has(serial)
         and 0 <= serial < @serial_count
-        and (is_near(left, @ticket_of(serial))
-          or is_near(@with_zeros(left), @ticket_of(serial))
-          or (@is_short_text(left) and @is_near_without_zeros(left, @ticket_of(serial)))))
+        and (is_near(counted, @ticket_of(serial))
+          or is_near(@with_zeros(counted), @ticket_of(serial))
+          or (@is_short_text(counted) and @is_near_without_zeros(counted, @ticket_of(serial)))))
   }
 
   claim every at in 1..result.size { result[at - 1] < result[at] }
   claim never panics
 
-  characters = @characters_in(typed) else return []
+  characters = @kept_characters(typed) else return []
   is_short = @is_short(characters.size)
-  left_out = if is_short { @length - characters.size } else { 0 }
-  full = List.filled(left_out, @checker.alphabet[0]) + characters
+  zeros_put_back = if is_short { @length - characters.size } else { 0 }
+  full = List.filled(zeros_put_back, @checker.alphabet[0]) + characters
   var serials = open.filter(serial => {
     if not @fits(serial) { return false }
-    ticket = @characters_of(serial)
+    ticket = @spell_ticket(serial)
     if is_within_a_slip(characters, ticket) { return true }
     is_short and (is_within_a_slip(full, ticket) or @may_be_short_for(characters, ticket))
   })
@@ -37,11 +37,11 @@ pub fn Format.suggest(self, typed: Str, open: [Int]) -> List<Int> {
 }
 
 // Returns the typed characters that count, or none as soon as they're too many for one slip.
-fn Format.characters_in(self, typed: [u8]) -> List<u8>? {
-  spec left = kept(@checker.alphabet.bytes, typed)
+fn Format.kept_characters(self, typed: [u8]) -> List<u8>? {
+  spec counted = kept(@checker.alphabet.bytes, typed)
 
-  claim (result is none) == (left.size > @length + 1)
-  claim if result is some(characters) { characters == left }
+  claim (result is none) == (counted.size > @length + 1)
+  claim if result is some(characters) { characters == counted }
 
   var characters = List<u8>()
   for at, byte in typed {
