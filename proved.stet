@@ -1,13 +1,14 @@
 // The laws that Damm's method promises, for every checker and tickets of every length, and those
 // that ticket formats add. This file is only here for its proofs.
 import ./src/checker { Checker }
-import ./src/format {
-  Format, a_layout_is_skipped, first_bytes_of, only_first_bytes_count, skipping_keeps_text_near,
-}
+import ./src/format { Format, a_layout_is_skipped }
 import ./src/method { rejected }
 import ./src/numerals { a_value_keeps_its_digits, digits_keep_their_value, value_of, zeros }
 import ./src/slips { differ_only_at, is_near, is_slip_at }
-import ./src/typing { is_foreign, kept, kept_of_joined }
+import ./src/typing {
+  first_bytes_of, is_foreign, kept, kept_of_joined, only_first_bytes_count,
+  skipping_keeps_text_near, zeros_are_kept,
+}
 
 // The wrong character may be any byte, and `at` may be the check character's position.
 pub proof fn a_changed_character_is_caught(checker: Checker, ticket: [u8], typed: [u8], at: Size) {
@@ -199,15 +200,6 @@ proof fn a_drop_makes_no_other_ticket(format: Format, ticket: [u8], typed: [u8],
       a_changed_character_is_caught(format.checker, ticket, full, at)
     }
   }
-}
-
-proof fn zeros_are_kept(alphabet: [u8], count: Int) {
-  require alphabet.size > 0, count >= 0
-  decreases count
-
-  claim kept(alphabet, zeros(alphabet, count)) == zeros(alphabet, count)
-
-  if count > 0 { zeros_are_kept(alphabet, count - 1) }
 }
 
 // Two folds in such states can't both be valid.

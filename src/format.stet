@@ -4,15 +4,12 @@
 part format/layouts, format/printing, format/reading, format/suggesting, proofs/format
 
 import ./checker { Checker }
-import ./method { is_alphabet }
 import ./numerals {
   digits_of, leading_zeros_add_nothing, only_zeros_make_zero, spell, value_of, zeros,
 }
 import ./quasigroup { Symbol, SymbolCount }
-import ./slips { is_near, is_slip_at, is_within_a_slip }
-import ./typing {
-  Meaning, is_continuation, is_foreign, is_skipped, kept, kept_of_joined, meanings_in,
-}
+import ./slips { is_near, is_within_a_slip }
+import ./typing { Meaning, is_foreign, is_skipped, kept, kept_of_joined, meanings_in }
 
 const min_length = 2
 const max_length = 16

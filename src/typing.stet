@@ -1,6 +1,11 @@
 // What each byte of a clerk's typing means.
 
+part proofs/typing
+
+import ./method { is_alphabet }
+import ./numerals { zeros }
 import ./quasigroup { Symbol, max_size }
+import ./slips { is_near, is_slip_at }
 
 // A symbol is a position in the alphabet. Its character is kept too, which saves looking that up.
 pub type Meaning = symbol(Symbol, character: u8) | skipped | foreign
@@ -49,6 +54,10 @@ pub spec fn is_skipped(alphabet: [u8], byte: u8) -> Bool {
 
 pub spec fn is_continuation(byte: u8) -> Bool { 0x80 <= byte < 0xC0 }
 
+// Typed text with each character cut down to its first byte. A ticket is all ASCII, so that's
+// enough to compare the two a character at a time.
+pub spec fn first_bytes_of(typed: [u8]) -> [u8] { typed.filter(byte => not is_continuation(byte)) }
+
 pub spec fn read_as(alphabet: [u8], byte: u8) -> u8 {
   other_case = if 'A' <= byte <= 'Z' {
     u8(byte + 32)
@@ -73,12 +82,4 @@ pub spec fn Meaning.is_of(self, byte: u8, alphabet: [u8]) -> Bool {
     :skipped => is_skipped(alphabet, byte)
     :foreign => is_foreign(alphabet, byte)
   }
-}
-
-pub proof fn kept_of_joined(alphabet: [u8], a: [u8], b: [u8]) {
-  decreases b.size
-
-  claim kept(alphabet, a + b) == kept(alphabet, a) + kept(alphabet, b)
-
-  if b.size > 0 { kept_of_joined(alphabet, a, b[..b.size - 1]) }
 }
