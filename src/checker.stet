@@ -3,7 +3,9 @@
 import ./backtrack { values_tried }
 import ./lookup { lookups }
 import ./method { Method, is_alphabet, rejected }
-import ./pairs { Pairs }
+import ./pairs {
+  Pairs, max_in_three_words, max_to_meet, min_in_three_words, min_to_meet, word_size,
+}
 import ./quasigroup { Table, is_totally_anti_symmetric, max_size }
 import ./search { NoTable, default_work_limit, find_table }
 import ./singles { Singles }
@@ -123,6 +125,7 @@ pub fn Checker.is_valid(self, ticket: [u8]) -> Bool {
   claim Pairs.next.calls.size + Singles.next.calls.size <= ticket.size
 
   // This counts every read, including those that turn a pair of bytes into a row of that table.
+  // Its numbers are README.md's, written out so that they can't change along with the code's.
   claim lookups()
     == if @alphabet.size > 16 {
       ticket.size
@@ -132,7 +135,12 @@ pub fn Checker.is_valid(self, ticket: [u8]) -> Bool {
       ticket.size + ticket.size % 2
     }
 
-  if @folder is :pairs(steps) and 6 <= ticket.size <= 12 { return steps.ends_meet(ticket) }
+  // The usual sizes need no loop. A valid ticket is known to end in state 0, so it can be folded
+  // from both ends at once.
+  if @folder is :pairs(steps) and min_to_meet <= ticket.size <= max_to_meet {
+    return steps.ends_meet(ticket)
+  }
+
   @fold(ticket) == 0 and not ticket.is_empty()
 }
 
@@ -147,8 +155,10 @@ pub fn Checker.check_character(self, number: [u8]) -> Char fails NotInAlphabet {
   claim never allocates
   claim never panics
 
-  state = if @folder is :pairs(steps) and 4 <= number.size <= 12 {
-    steps.fold_short(number)
+  // The last state is what's wanted, so this can't start from both ends as `is_valid` does. Going
+  // only forward, it needs just one word's worth of bytes to do without a loop.
+  state = if @folder is :pairs(steps) and min_in_three_words <= number.size <= max_in_three_words {
+    steps.fold_three_words(number)
   } else {
     @fold(number)
   }
@@ -173,7 +183,9 @@ pub fn Checker.issue(self, number: Str) -> Text fails NotInAlphabet {
   claim never panics
 
   last = Ascii(Int(@check_character(number)))
-  if 4 <= number.size <= 12 { return join_short(number, last) }
+  if min_in_three_words <= number.size <= max_in_three_words {
+    return join_three_words(number, last)
+  }
 
   var ticket = ""
   ticket.reserve(number.size + 1)
@@ -182,16 +194,18 @@ pub fn Checker.issue(self, number: Str) -> Text fails NotInAlphabet {
   ticket
 }
 
-// Copies the number as three words that overlap, so that no branch depends on its length.
-inline fn join_short(number: [u8], last: Ascii) -> Text {
-  require 4 <= number.size <= 12
+// Copies the number as three words that overlap, so that no branch depends on its length. It folds
+// nothing, so it suits an alphabet of any size.
+inline fn join_three_words(number: [u8], last: Ascii) -> Text {
+  require min_in_three_words <= number.size <= max_in_three_words
   proved require every byte in number { byte <= 127 }
   claim result.bytes == number + [last]
 
-  var ticket = List.filled(16, Ascii(0))
-  for start in [0, (number.size - 4) / 2, number.size - 4] {
+  // Every size gets the same room, which is the three words and one more for the check character.
+  var ticket = List.filled(max_in_three_words + word_size, Ascii(0))
+  for start in [0, (number.size - word_size) / 2, number.size - word_size] {
     // The bytes are ASCII already. The mask only tells the compiler so, which saves testing them.
-    for k in 0..4 { ticket[start + k] = number[start + k] & 127 }
+    for k in 0..word_size { ticket[start + k] = number[start + k] & 127 }
   }
 
   ticket[number.size] = last

@@ -7,16 +7,32 @@
 part proofs/pairs
 
 import ./lookup { Lookup, lookups }
-import ./method { Method }
+import ./method { Method, rejected }
 import ./quasigroup { Table }
 
 pub const max_symbols = 16
 
+// The pieces that are read at once, in bytes.
+const pair_size = 2
+pub const word_size = 4
+
+// The sizes that `ends_meet` takes. It always goes back over three pairs, so there have to be that
+// many bytes. It goes forward over at most three more, which is all that a cursor can count.
+const half_size = 3 * pair_size
+pub const min_to_meet = half_size
+pub const max_to_meet = 2 * half_size
+
+// The sizes that three words can cover, from when they all coincide to when they lie end to end.
+pub const min_in_three_words = word_size
+pub const max_in_three_words = 3 * word_size
+
 // The symbol for every byte that isn't in the alphabet.
 const foreign = max_symbols
+const symbols_with_foreign = max_symbols + 1
 
 // The states after a foreign byte, going forward and backward. They differ so that they never meet.
-const rejected = max_symbols
+// `spoiled` stands for the method's `rejected`, which is too large to fit in a cursor.
+const spoiled = max_symbols
 const dead_end = max_symbols + 1
 
 // A cursor is 8 times a state, plus a mode. A mode from 0 to 6 is how many more characters to fold,
@@ -27,7 +43,7 @@ const row_size = (dead_end + 1) * stride
 type Cursor = u8 where it < row_size
 
 // There's a row for each pair of symbols.
-const row_count = (foreign + 1) * (foreign + 1)
+const row_count = symbols_with_foreign * symbols_with_foreign
 type RowStart = u16 where it <= (row_count - 1) * row_size
 
 const pair_count = 1 << 16
@@ -59,32 +75,32 @@ pub fn Pairs.new(alphabet: [u8], table: Table) -> Pairs {
 // Whether the bytes fold to state 0. It goes back from there over the last six, and forward from
 // the start over the others, so that neither half has to wait for the other's lookups.
 pub inline fn Pairs.ends_meet(self, bytes: [u8]) -> Bool {
-  require 6 <= bytes.size <= 12
+  require min_to_meet <= bytes.size <= max_to_meet
   claim result == (@method.state_after(bytes) == 0)
 
-  last_word = bytes.load_le32(bytes.size - 4)
+  last_word = bytes.load_le32(bytes.size - word_size)
   var back = @next(0, u16(last_word >> 16), backward)
-  proof steps_back(self, bytes, bytes.size - 2, 0)
-  proof steps_back(self, bytes, bytes.size - 4, back)
+  proof steps_back(self, bytes, bytes.size - pair_size, 0)
+  proof steps_back(self, bytes, bytes.size - word_size, back)
   back = @next(back, u16.wrap(last_word), backward)
-  proof steps_back(self, bytes, bytes.size - 6, back)
-  back = @next(back, bytes.load_le16(bytes.size - 6), backward)
+  proof steps_back(self, bytes, bytes.size - half_size, back)
+  back = @next(back, bytes.load_le16(bytes.size - half_size), backward)
 
-  front = @fold_word(0, bytes, 0, bytes.size - 6)
-  proof steps_forward(self, bytes, 4, bytes.size - 6, front, 0)
-  @next(front, bytes.load_le16(4), 0) == back
+  front = @fold_word(0, bytes, 0, bytes.size - half_size)
+  proof steps_forward(self, bytes, word_size, bytes.size - half_size, front, 0)
+  @next(front, bytes.load_le16(word_size), 0) == back
 }
 
 // Returns the state after the bytes, which it reads as three words that overlap.
-pub inline fn Pairs.fold_short(self, bytes: [u8]) -> u8 {
-  require 4 <= bytes.size <= 12
+pub inline fn Pairs.fold_three_words(self, bytes: [u8]) -> u8 {
+  require min_in_three_words <= bytes.size <= max_in_three_words
   claim result == @method.state_after(bytes)
 
-  last = bytes.size - 4
+  last = bytes.size - word_size
   middle = last / 2
   var cursor = @fold_word(0, bytes, 0, middle)
   cursor = @fold_word(cursor, bytes, middle, last - middle)
-  state_of(@fold_word(cursor, bytes, last, 4))
+  state_of(@fold_word(cursor, bytes, last, word_size))
 }
 
 // The same, for any number of bytes.
@@ -113,9 +129,9 @@ pub fn Pairs.fold(self, bytes: [u8]) -> u8 {
 
 // Moves over the four bytes at `at`, and folds the first `count` of them.
 inline fn Pairs.fold_word(self, cursor: Cursor, bytes: [u8], at: Size, count: Int) -> Cursor {
-  require at + 4 <= bytes.size, 0 <= count < backward
+  require at + word_size <= bytes.size, 0 <= count < backward
   proved require at + count <= bytes.size, cursor == @cursor_at(bytes, at, at)
-  claim result == @cursor_at(bytes, at + 4, at + count)
+  claim result == @cursor_at(bytes, at + word_size, at + count)
 
   word = bytes.load_le32(at)
   halfway = @next(cursor, u16.wrap(word), count)
@@ -132,13 +148,13 @@ inline fn Pairs.next(self, cursor: Cursor, pair: u16, more: Int) -> Cursor {
 }
 
 fn state_of(cursor: Cursor) -> u8 {
-  if cursor < rejected * stride { cursor / stride } else { method.rejected }
+  if cursor < spoiled * stride { cursor / stride } else { rejected }
 }
 
 fn row_start(x: Int, y: Int) -> RowStart {
   require 0 <= x <= foreign, 0 <= y <= foreign
 
-  u16((y * (foreign + 1) + x) * row_size)
+  u16((y * symbols_with_foreign + x) * row_size)
 }
 
 fn fill_row_starts(edit row_starts: [RowStart], alphabet: [u8]) {
@@ -168,7 +184,7 @@ fn fill_rows(edit cursors: [Cursor], table: Table) {
   claim are_rows(cursors, table.rows, row_count)
 
   for row in 0..row_count {
-    next = row_for(table, row % (foreign + 1), row / (foreign + 1))
+    next = row_for(table, row % symbols_with_foreign, row / symbols_with_foreign)
     cursors[row * row_size..(row + 1) * row_size].copy_from(next)
   }
 }
@@ -178,7 +194,7 @@ fn row_for(table: Table, x: Size, y: Size) -> [Cursor; row_size] {
   claim every cursor in 0..row_size { result[cursor] == entry(table.rows, x, y, cursor) }
 
   var row = [Cursor(dead_end * stride); row_size]
-  for state in 0..rejected + 1 {
+  for state in 0..spoiled + 1 {
     invariant every cursor in 0..row_size {
       row[cursor] == entry_so_far(table.rows, x, y, cursor, state)
     }
@@ -189,7 +205,7 @@ fn row_for(table: Table, x: Size, y: Size) -> [Cursor; row_size] {
     row[at] = u8(at)
     row[at + 1] = u8(after_one * stride)
     for count in 2..backward { row[at + count] = u8(after_two * stride + count - 2) }
-    if after_two != rejected { row[after_two * stride + backward] = u8(at) }
+    if after_two != spoiled { row[after_two * stride + backward] = u8(at) }
   }
 
   row
@@ -198,5 +214,5 @@ fn row_for(table: Table, x: Size, y: Size) -> [Cursor; row_size] {
 fn product(table: Table, state: Size, x: Size) -> Size {
   claim result == times(table.rows, state, x)
 
-  if state < table.size() and x < table.size() { table.rows[state][x] } else { rejected }
+  if state < table.size() and x < table.size() { table.rows[state][x] } else { spoiled }
 }

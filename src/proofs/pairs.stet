@@ -11,7 +11,7 @@ spec fn symbol_of(alphabet: [u8], byte: Int) -> Int {
 spec fn row_of(alphabet: [u8], first: Int, second: Int) -> Int {
   require 0 <= first < 256, 0 <= second < 256
 
-  symbol_of(alphabet, second) * (foreign + 1) + symbol_of(alphabet, first)
+  symbol_of(alphabet, second) * symbols_with_foreign + symbol_of(alphabet, first)
 }
 
 // The entries are right for each pair whose second byte is below `done`.
@@ -25,13 +25,13 @@ spec fn are_rows(cursors: [Cursor], rows: [List<Int>], done: Int) -> Bool {
   done * row_size <= cursors.size and every row in 0..done {
     every cursor in 0..row_size {
       cursors[row * row_size + cursor]
-        == entry(rows, row % (foreign + 1), row / (foreign + 1), cursor)
+        == entry(rows, row % symbols_with_foreign, row / symbols_with_foreign, cursor)
     }
   }
 }
 
 spec fn times(rows: [List<Int>], state: Int, x: Int) -> Int {
-  if 0 <= state < rows.size and 0 <= x < rows[state].size { rows[state][x] } else { rejected }
+  if 0 <= state < rows.size and 0 <= x < rows[state].size { rows[state][x] } else { spoiled }
 }
 
 // The last state below `done` that x and then y take to `later`.
@@ -39,11 +39,11 @@ spec fn state_before(rows: [List<Int>], x: Int, y: Int, later: Int, done: Int) -
   decreases done
   claim result == dead_end
     or (0 <= result < done and times(rows, times(rows, result, x), y) == later)
-  claim if result == dead_end and later != rejected and done <= dead_end {
+  claim if result == dead_end and later != spoiled and done <= dead_end {
     every state in 0..done { times(rows, times(rows, state, x), y) != later }
   }
 
-  if done <= 0 or later == rejected { return dead_end }
+  if done <= 0 or later == spoiled { return dead_end }
   if times(rows, times(rows, done - 1, x), y) == later { return done - 1 }
   state_before(rows, x, y, later, done - 1)
 }
@@ -52,7 +52,7 @@ spec fn state_before(rows: [List<Int>], x: Int, y: Int, later: Int, done: Int) -
 spec fn entry(rows: [List<Int>], x: Int, y: Int, cursor: Int) -> Int {
   opaque
 
-  entry_so_far(rows, x, y, cursor, rejected + 1)
+  entry_so_far(rows, x, y, cursor, spoiled + 1)
 }
 
 // The same, when only the states below `done` have been filled in.
@@ -66,7 +66,7 @@ spec fn entry_so_far(rows: [List<Int>], x: Int, y: Int, cursor: Int, done: Int) 
   times(rows, times(rows, state, x), y) * stride + mode - 2
 }
 
-spec fn cursor_for(state: Int) -> Int { min(state, rejected) * stride }
+spec fn cursor_for(state: Int) -> Int { min(state, spoiled) * stride }
 
 // The cursor of a fold that has reached `at`, and skips the bytes from `end` on.
 spec fn Pairs.cursor_at(self, bytes: [u8], at: Int, end: Int) -> Int {
@@ -81,7 +81,7 @@ spec fn Pairs.is_back_at(self, bytes: [u8], at: Int, cursor: Int) -> Bool {
   require 0 <= at <= bytes.size
 
   cursor % stride == 0
-    and cursor != rejected * stride
+    and cursor != spoiled * stride
     and (cursor == @cursor_at(bytes, at, at)) == (@method.state_after(bytes) == 0)
 }
 
@@ -95,8 +95,8 @@ proof fn next_is_entry(pairs: Pairs, cursor: Cursor, first: u8, second: u8, more
   )
 
   spec row = row_of(pairs.method.alphabet, first, second)
-  prove row % 17 == symbol_of(pairs.method.alphabet, first)
-    and row / 17 == symbol_of(pairs.method.alphabet, second)
+  prove row % symbols_with_foreign == symbol_of(pairs.method.alphabet, first)
+    and row / symbols_with_foreign == symbol_of(pairs.method.alphabet, second)
 }
 
 proof fn next_folds(pairs: Pairs, state: Int, cursor: Cursor, first: u8, second: u8, more: Int) {
@@ -149,6 +149,6 @@ proof fn steps_back(pairs: Pairs, bytes: [u8], at: Int, cursor: Cursor) {
 
   // Going back over the pair finds the state that it was folded from.
   prove pairs.next(cursor, bytes.load_le16(at), backward)
-    == state_before(pairs.method.rows, x, y, cursor / stride, rejected + 1) * stride
+    == state_before(pairs.method.rows, x, y, cursor / stride, spoiled + 1) * stride
   one_more_byte(pairs.method, bytes, at)
 }
