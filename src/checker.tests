@@ -1,15 +1,6 @@
 import random
 import ./plain
-
-const digits = "0123456789"
-
-fn published() -> Checker {
-  Checker.with_table(digits, Table.from_weak_rows(plain.published_rows))
-}
-
-fn all_ascii() -> Text {
-  List.filled_by(128, code => u8(code)).into_text() else panic("ASCII is UTF-8")
-}
+import ./samples { all_ascii, digits, hex, published, where_zeros_matter }
 
 fn spell(alphabet: Str, picks: [u8]) -> Text {
   picks.map(pick => "{Char(alphabet[Int(pick) % alphabet.size])}").join("")
@@ -58,7 +49,7 @@ test "every slip is caught in every number of up to three characters" {
 type ShortPicks = List<u8> where it.size <= 64
 
 test "a slip is caught anywhere in a number, whatever byte is typed" (picks: ShortPicks, at: u16) {
-  checker = each(published(), Checker(digits), Checker("0123456789ABCDEF"))
+  checker = each(published(), Checker(digits), Checker(hex))
   ticket = checker.issue(spell(checker.alphabet, picks))
   expect_slips_are_caught_at(Int(at) % ticket.size, checker, ticket, all_bytes())
 }
@@ -76,11 +67,11 @@ test "checking agrees with a plain fold" (picks: List<u8>, bytes: List<u8>) {
   }
 }
 
-// In the table for "abc", 0·0 isn't 0. The last alphabets have the highest and lowest ASCII bytes.
+// The last alphabets have the highest and lowest ASCII bytes.
 fn any_checker() -> Checker {
   match each(0..4) {
     0 => published()
-    1 => Checker.with_table("abc", Table.from_rows([[1, 2, 0], [0, 1, 2], [2, 0, 1]]))
+    1 => where_zeros_matter("abc")
     2 => Checker(each(digits, "0123456789X", "0123456789AB"))
     else => Checker(all_ascii().last_bytes(1) + all_ascii().first_bytes(each(0, 3, 14, 15, 16, 35)))
   }
@@ -129,7 +120,7 @@ test "generated numbers get the plain answers" (picks: ShortPicks, at: u8, typed
 }
 
 test "a table works even if 0·0 isn't 0" {
-  checker = Checker.with_table("abc", Table.from_rows([[1, 2, 0], [0, 1, 2], [2, 0, 1]]))
+  checker = where_zeros_matter("abc")
   expect checker.issue("") == "c"
   expect_slips_are_caught(checker, checker.issue("abca"), "abc")
 }

@@ -1,15 +1,8 @@
 import random
 import ./plain
-import ./quasigroup { Table }
-
-const digits = "0123456789"
-const hex = "0123456789ABCDEF"
+import ./samples { all_ascii, digits, hex, published, where_zeros_matter }
 
 fn format_of(alphabet: Str, layout: Str) -> Format { Format(Checker(alphabet), layout) }
-
-fn all_ascii() -> Text {
-  List.filled_by(128, code => u8(code)).into_text() else panic("ASCII is UTF-8")
-}
 
 test "a format says how many serials it holds" {
   expect format_of(digits, "###-###").serial_count == 100_000
@@ -215,7 +208,7 @@ test "short text may have any of a layout's several breaks, and no other" {
 }
 
 test "short text is read by the same rules with the published table" {
-  format = Format(Checker.with_table(digits, Table.from_weak_rows(plain.published_rows)), "###-###")
+  format = Format(published(), "###-###")
   expect format.print(572) == "005-724"
   expect format.read_counting_zeros("5-724") == Reading { serial: 572, zeros_put_back: 2 }
   expect format.read("57-24") fails :wrong_length(4, 6)
@@ -223,8 +216,7 @@ test "short text is read by the same rules with the published table" {
 }
 
 test "short text is checked with its zeros put back, even if 0·0 isn't 0" {
-  checker = Checker.with_table("012", Table.from_rows([[1, 2, 0], [0, 1, 2], [2, 0, 1]]))
-  format = Format(checker, "#####")
+  format = Format(where_zeros_matter("012"), "#####")
   expect format.print(0) == "00002"
   expect format.read_counting_zeros("02") == Reading { serial: 0, zeros_put_back: 3 }
 }
@@ -336,13 +328,12 @@ test "text that's one short suggests both ways, and each serial once" {
 }
 
 test "refused short text suggests its serial with the published table too" {
-  format = Format(Checker.with_table(digits, Table.from_weak_rows(plain.published_rows)), "###-###")
+  format = Format(published(), "###-###")
   expect format.suggest(each("57-24", "524"), [572]) == [572]
 }
 
 test "at least two of a ticket's characters remain when its zeros are left out" {
-  checker = Checker.with_table("012", Table.from_rows([[1, 2, 0], [0, 1, 2], [2, 0, 1]]))
-  format = Format(checker, "#####")
+  format = Format(where_zeros_matter("012"), "#####")
 
   // Serial 0's ticket is 00002. "12" is one slip from "02", but "21" is only one slip from "2".
   expect format.suggest("12", [0]) == [0]
@@ -369,7 +360,7 @@ test "suggesting skips and changes case as reading does" {
   expect format_of("abAB", "####").suggest("BABB", [27]).is_empty()
 }
 
-// In the table for "a#Z", 0·0 isn't 0, and the published one is weak.
+// A test that calls this runs once with each of these formats.
 fn any_format() -> Format {
   match each(0..8) {
     0 => desk()
@@ -378,8 +369,8 @@ fn any_format() -> Format {
     3 => format_of("abAB-\tc", "## ##")
     4 => format_of("x", "#-##")
     5 => format_of(all_ascii(), "########")
-    6 => Format(Checker.with_table("a#Z", Table.from_rows([[1, 2, 0], [0, 1, 2], [2, 0, 1]])), "##")
-    else => Format(Checker.with_table(digits, Table.from_weak_rows(plain.published_rows)), "## ##")
+    6 => Format(where_zeros_matter("a#Z"), "##")
+    else => Format(published(), "## ##")
   }
 }
 
@@ -553,8 +544,7 @@ test "every short text gets the plain answers" {
 
 // With this table, serial 0's ticket is all zeros at some lengths and not at others.
 test "every text of zeros and ones gets the plain answers, even if 0·0 isn't 0" {
-  checker = Checker.with_table("012", Table.from_rows([[1, 2, 0], [0, 1, 2], [2, 0, 1]]))
-  format = Format(checker, "#".repeat(each(2..=6)))
+  format = Format(where_zeros_matter("012"), "#".repeat(each(2..=6)))
   for size in 1..=format.length {
     for code in 0..1 << size {
       expect_plain_answers(format, code.to_radix(2, size), [0, 1, 3, 4, 9])

@@ -1,4 +1,5 @@
 import ./plain
+import ./samples { published_rows }
 
 fn is_accepted(rows: [List<Int>]) -> Bool {
   _ = Table.from_rows(rows) catch _ { return false }
@@ -17,8 +18,8 @@ test "a totally anti-symmetric quasigroup is accepted as it is" {
 }
 
 test "the published table is accepted only as a weak one" {
-  expect Table.from_weak_rows(plain.published_rows).rows == plain.published_rows
-  expect Table.from_rows(plain.published_rows) fails :commutes(_, _)
+  expect Table.from_weak_rows(published_rows).rows == published_rows
+  expect Table.from_rows(published_rows) fails :commutes(_, _)
 }
 
 test "a refusal says where the flaw is" {
@@ -45,7 +46,7 @@ test "every table of three symbols is judged as the definitions say" {
 }
 
 test "the published table with two rows exchanged is judged as the definitions say" {
-  var rows = copy plain.published_rows
+  var rows = copy published_rows
   rows.swap(each(0..10), each(0..10))
   expect is_accepted_as_weak(rows) == plain.is_weakly_anti_symmetric(rows)
 }
