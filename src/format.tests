@@ -378,7 +378,8 @@ fn Format.model(self) -> plain.Format {
   plain.Format { alphabet: @checker.alphabet, rows: @checker.table.rows, layout: @layout }
 }
 
-fn Format.reading(self, typed: Str) -> plain.Reading {
+// Reads the text in both ways, which have to agree.
+fn Format.outcome(self, typed: Str) -> plain.Outcome {
   counted = @read_counting_zeros(typed) catch reason {
     expect @read(typed) fails reason
     return match reason {
@@ -394,8 +395,24 @@ fn Format.reading(self, typed: Str) -> plain.Reading {
 
 fn expect_plain_answers(format: Format, typed: Str, open: [Int]) {
   model = format.model()
-  expect format.reading(typed) == model.read(typed)
+  expect format.outcome(typed) == model.read(typed)
   expect format.suggest(typed, open) == model.suggest(typed, open)
+}
+
+// Returns a serial that has a generated number of places, so that its ticket often has leading
+// zeros.
+fn small_serial(format: Format, number: Int, places: u8) -> Int {
+  number.floor_mod(format.checker.alphabet.size.pow(Int(places) % format.length))
+}
+
+// Returns the printed ticket without the layout's spaces and dashes.
+fn bare_ticket(format: Format, serial: Int) -> Text {
+  var bare = ""
+  for at, byte in format.print(serial).bytes {
+    if format.layout[at] == '#' { bare.push(Ascii(byte)) }
+  }
+
+  bare
 }
 
 test "every serial of the desk's format reads back" {
@@ -406,7 +423,7 @@ test "every serial of the desk's format reads back" {
 test "every serial of the desk's format reads back without two or more of its zeros" {
   format = desk()
   for serial in 0..1000 {
-    ticket = format.print(serial).replace("-", "")
+    ticket = bare_ticket(format, serial)
     for size in "{serial}".size + 1..=4 { expect format.read(ticket.last_bytes(size)) == serial }
   }
 }
@@ -430,7 +447,7 @@ test "a printed ticket with one slip is never misread, and is always suggested" 
     keys = (format.checker.alphabet + "aAbBzZ -\té🧺").char_list()
     for slip in plain.slips_of(format.print(serial).char_list(), keys) {
       typed = plain.text_of(slip)
-      if format.reading(typed) is :serial(other, _) { expect other == serial }
+      if format.outcome(typed) is :serial(other, _) { expect other == serial }
       expect format.suggest(typed, [serial]) == [serial]
     }
   }
@@ -439,12 +456,12 @@ test "a printed ticket with one slip is never misread, and is always suggested" 
 test "short text with one wrong key or swap is never misread, and is always suggested" {
   format = desk()
   for serial in 0..1000 by 7 {
-    ticket = format.print(serial).replace("-", "")
+    ticket = bare_ticket(format, serial)
     for size in "{serial}".size + 1..=5 {
       for slip in plain.slips_of(ticket.last_bytes(size).char_list(), (digits + "é").char_list()) {
         if slip.size != size { continue }
         typed = plain.text_of(slip)
-        if format.reading(typed) is :serial(other, _) { expect other == serial }
+        if format.outcome(typed) is :serial(other, _) { expect other == serial }
         expect format.suggest(typed, [serial]) == [serial]
       }
     }
@@ -454,7 +471,7 @@ test "short text with one wrong key or swap is never misread, and is always sugg
 test "short text with any one slip is always suggested" (number: Int, places: u8) {
   format = any_format()
   model = format.model()
-  serial = number.floor_mod(format.checker.alphabet.size.pow(Int(places) % format.length))
+  serial = small_serial(format, number, places)
   keys = (format.checker.alphabet.first_bytes(10) + "aZ -é").char_list()
   for meant in model.shortenings_of(model.spell_ticket(serial) else panic("it fits")) {
     for slip in plain.slips_of(meant, keys) {
@@ -467,7 +484,7 @@ test "short text with any one slip is always suggested" (number: Int, places: u8
 
 test "two short tickets with a space between them are only read if they make up the full length" {
   format = desk()
-  tickets = List.filled_by(100, serial => without_zeros(format.print(serial).replace("-", ""), 2))
+  tickets = List.filled_by(100, serial => without_zeros(bare_ticket(format, serial), 2))
   for first in tickets {
     for second in tickets {
       found = first.size + second.size
@@ -509,28 +526,33 @@ test "every way to break up text gets the plain answers, in every layout of five
     for characters in ["78", "79", "078", "0000", "0078", "00078"] {
       for mask in 0..2 << characters.size {
         typed = with_breaks(characters, " \t", mask)
-        expect format.reading(typed) == format.model().read(typed)
+        expect format.outcome(typed) == format.model().read(typed)
       }
     }
   }
 }
 
-test "any ticket's end, with breaks anywhere, gets the plain answers" (
+test "any ticket's end, as printed or with breaks anywhere, gets the plain answers" (
   number: Int,
   places: u8,
   first_break: u8,
   second_break: u8,
 ) {
   format = any_format()
-  serial = number.floor_mod(format.checker.alphabet.size.pow(Int(places) % format.length))
-  ticket = plain.text_of(format.model().spell_ticket(serial) else panic("it fits"))
-  for size in 0..=ticket.size {
+  serial = small_serial(format, number, places)
+  open = [serial + 1, serial]
+
+  printed = format.print(serial)
+  for size in 0..=printed.size { expect_plain_answers(format, printed.last_bytes(size), open) }
+
+  bare = bare_ticket(format, serial)
+  for size in 0..=bare.size {
     mask = (1 << (Int(first_break) % (size + 1))) | (1 << (Int(second_break) % (size + 1)))
-    expect_plain_answers(format, with_breaks(ticket.last_bytes(size), "\n", mask), [serial])
+    expect_plain_answers(format, with_breaks(bare.last_bytes(size), "\n", mask), open)
   }
 }
 
-test "every short text gets the plain answers" {
+test "every text of up to five keys gets the plain answers" {
   set_time_limit(120s)
   format = format_of("aBb", "#-##")
   keys = "aABb-é".char_list()
@@ -549,16 +571,6 @@ test "every text of zeros and ones gets the plain answers, even if 0·0 isn't 0"
     for code in 0..1 << size {
       expect_plain_answers(format, code.to_radix(2, size), [0, 1, 3, 4, 9])
     }
-  }
-}
-
-test "the end of any ticket gets the plain answers" (number: Int, places: u8) {
-  format = any_format()
-  limit = format.checker.alphabet.size.pow(Int(places) % format.length)
-  serial = number.floor_mod(limit)
-  ticket = format.print(serial)
-  for size in 0..=ticket.size {
-    expect_plain_answers(format, ticket.last_bytes(size), [serial + 1, serial])
   }
 }
 

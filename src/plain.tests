@@ -102,13 +102,14 @@ pub fn Format.breaks(self) -> List<Int> {
   breaks_among(List.filled_by(@layout.size, at => Int(at)).filter(at => @layout[at] == '#'))
 }
 
-pub type Reading =
+// What reading comes to, which is a serial or one of the three refusals.
+pub type Outcome =
   | serial(Int, zeros_put_back: Int)
   | foreign_at(Int)
   | length(found: Int, wanted: Int)
   | mismatch
 
-pub fn Format.read(self, typed: Str) -> Reading {
+pub fn Format.read(self, typed: Str) -> Outcome {
   counted = @kept_characters(typed)
   for (at, c) in counted {
     if not @alphabet.char_list().has(c) { return :foreign_at(at) }
