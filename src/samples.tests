@@ -1,6 +1,7 @@
-// The alphabets and tables that several modules' tests use.
+// The alphabets, tables, formats and tickets that several files of tests use.
 
 import ./checker { Checker }
+import ./format { Format }
 import ./quasigroup { Table }
 
 pub const digits = "0123456789"
@@ -31,4 +32,38 @@ pub fn published() -> Checker {
 // A checker for three symbols in whose table 0·0 isn't 0, so that a leading zero changes the state.
 pub fn where_zeros_matter(alphabet: Str) -> Checker {
   Checker.with_table(alphabet, Table.from_rows([[1, 2, 0], [0, 1, 2], [2, 0, 1]]))
+}
+
+pub fn format_of(alphabet: Str, layout: Str) -> Format { Format(Checker(alphabet), layout) }
+
+pub fn desk() -> Format { format_of(digits, "###-###") }
+
+// A test that calls this runs once with each of these formats.
+pub fn any_format() -> Format {
+  match each(0..8) {
+    0 => desk()
+    1 => format_of(digits, "####-####-####-####")
+    2 => format_of(hex, "- ## ### ")
+    3 => format_of("abAB-\tc", "## ##")
+    4 => format_of("x", "#-##")
+    5 => format_of(all_ascii(), "########")
+    6 => Format(where_zeros_matter("a#Z"), "##")
+    else => Format(published(), "## ##")
+  }
+}
+
+// Returns a serial that has a generated number of places, so that its ticket often has leading
+// zeros.
+pub fn small_serial(format: Format, number: Int, places: u8) -> Int {
+  number.floor_mod(format.checker.alphabet.size.pow(Int(places) % format.length))
+}
+
+// Returns the printed ticket without the layout's spaces and dashes.
+pub fn bare_ticket(format: Format, serial: Int) -> Text {
+  var bare = ""
+  for at, byte in format.print(serial).bytes {
+    if format.layout[at] == '#' { bare.push(Ascii(byte)) }
+  }
+
+  bare
 }
