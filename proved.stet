@@ -10,6 +10,8 @@ import ./src/typing {
   skipping_keeps_text_near, zeros_are_kept,
 }
 
+// A checker's laws.
+
 // The wrong character may be any byte, and `at` may be the check character's position.
 pub proof fn a_changed_character_is_caught(checker: Checker, ticket: [u8], typed: [u8], at: Size) {
   require checker.is_valid(ticket)
@@ -35,25 +37,32 @@ pub proof fn a_swap_is_caught(checker: Checker, ticket: [u8], typed: [u8], at: S
   folds_stay_apart(checker, ticket, typed, at + 2)
 }
 
+// A format's laws. In all of them, a refusal is none.
+
+spec fn serial_read(format: Format, typed: Str) -> Size? {
+  some(format.read(typed)) catch _ { none }
+}
+
 pub proof fn a_printed_ticket_reads_back(format: Format, serial: Int) {
   require 0 <= serial < format.serial_count
 
-  claim (some(format.read(format.print(serial))) catch _ { none }) == some(serial)
+  claim serial_read(format, format.print(serial)) is some(found) and found == serial
 
   a_layout_is_skipped(format.checker.alphabet.bytes, format.layout.bytes, format.ticket_of(serial))
   digits_keep_their_value(format.checker.alphabet.bytes, serial, format.length - 1)
 }
 
-// This is all the text that was accepted before zeros could be left out, and what it gave. Here
-// and in the next law, a refusal counts as -1.
-pub proof fn full_text_keeps_its_serial(format: Format, typed: Str) {
+// Text of the full length whose check character matches is always read, wherever its breaks are.
+// Its serial is the number before that character.
+pub proof fn valid_full_text_reads_as_its_number(format: Format, typed: Str) {
   spec alphabet = format.checker.alphabet.bytes
   spec counted = kept(alphabet, typed.bytes)
 
   require every byte in typed.bytes { not is_foreign(alphabet, byte) }
   require counted.size == format.length, format.checker.is_valid(counted)
 
-  claim (format.read(typed) catch _ { -1 }) == value_of(alphabet, counted[..counted.size - 1])
+  claim serial_read(format, typed) is some(found)
+    and found == value_of(alphabet, counted[..counted.size - 1])
 }
 
 // Short text is accepted whenever the full text is, unless it's one zero short, is too little, or
@@ -61,13 +70,13 @@ pub proof fn full_text_keeps_its_serial(format: Format, typed: Str) {
 pub proof fn short_text_reads_as_if_typed_out(format: Format, short: Str, full: Str, count: Size) {
   spec alphabet = format.checker.alphabet.bytes
   spec found = kept(alphabet, short.bytes).size
-  spec from_short = format.read(short) catch _ { -1 }
-  spec from_full = format.read(full) catch _ { -1 }
+  spec from_short = serial_read(format, short)
+  spec from_full = serial_read(format, full)
 
   require full.bytes == zeros(alphabet, count) + short.bytes
   require found + count == format.length
 
-  claim from_short == -1 or from_short == from_full
+  claim from_short is none or from_short == from_full
   claim if found >= 2 and count != 1 and not format.has_stray_break(short.bytes) {
     from_short == from_full
   }
@@ -114,13 +123,19 @@ pub proof fn ambiguous_text_may_be_another_ticket(format: Format, typed: [u8]) {
   prove format.is_ticket(other)
 }
 
-// The slip may be anywhere in what was printed, even at a space or a dash, and of any character.
-pub proof fn a_slip_never_loses_the_serial(format: Format, serial: Int, typed: Str, open: [Int]) {
+// The clerk meant to type the ticket as it was printed, with all its zeros. The slip may be
+// anywhere, even at a space or a dash, and of any character.
+pub proof fn a_slip_with_all_zeros_typed_never_loses_the_serial(
+  format: Format,
+  serial: Int,
+  typed: Str,
+  open: [Int],
+) {
   require 0 <= serial < format.serial_count
   require is_near(first_bytes_of(typed.bytes), format.print(serial).bytes)
 
   // It's either refused or read as its own serial.
-  claim (format.read(typed) catch _ { serial }) == serial
+  claim if serial_read(format, typed) is some(found) { found == serial }
   claim if open.has(serial) { format.suggest(typed, open).has(serial) }
 
   alphabet = format.checker.alphabet.bytes
@@ -169,6 +184,8 @@ pub proof fn a_slip_in_short_text_never_loses_the_serial(
   only_first_bytes_count(alphabet, typed.bytes)
   skipping_keeps_text_near(alphabet, first_bytes_of(typed.bytes), meant)
 }
+
+// The lemmas that those laws use.
 
 proof fn a_slip_makes_no_other_ticket(format: Format, ticket: [u8], typed: [u8], at: Int) {
   require format.is_ticket(ticket)
