@@ -7,8 +7,8 @@ import ./numerals { zeros }
 import ./quasigroup { Symbol, max_size }
 import ./slips { is_near, is_slip_at }
 
-// A symbol is a position in the alphabet. Its character is kept too, which saves looking that up.
-pub type Meaning = symbol(Symbol, character: u8) | skipped | foreign
+// A symbol is a position in the alphabet.
+pub type Meaning = symbol(Symbol) | skipped | foreign
 
 // Returns the meaning of every byte, so that typed text needs no search of the alphabet.
 pub fn meanings_in(alphabet: [u8]) -> [Meaning; 256] {
@@ -24,10 +24,8 @@ fn meaning_of(byte: u8, alphabet: [u8]) -> Meaning {
   require alphabet.size <= max_size
   claim result.is_of(byte, alphabet)
 
-  if alphabet.find(byte) is some(x) { return :symbol(Symbol(x), alphabet[x]) }
-  if byte.is_letter() and alphabet.find(byte ^ 0x20) is some(x) {
-    return :symbol(Symbol(x), alphabet[x])
-  }
+  if alphabet.find(byte) is some(x) { return :symbol(Symbol(x)) }
+  if byte.is_letter() and alphabet.find(byte ^ 0x20) is some(x) { return :symbol(Symbol(x)) }
 
   match byte {
     ' ' | '-' | '\t' | '\r' | '\n' => :skipped
@@ -76,9 +74,8 @@ pub spec fn is_foreign(alphabet: [u8], byte: u8) -> Bool {
 
 pub spec fn Meaning.is_of(self, byte: u8, alphabet: [u8]) -> Bool {
   match self {
-    :symbol(x, character) => character == read_as(alphabet, byte)
-      and not is_skipped(alphabet, byte)
-      and alphabet.find(read_as(alphabet, byte)) == some(Int(x))
+    :symbol(x) =>
+      not is_skipped(alphabet, byte) and alphabet.find(read_as(alphabet, byte)) == some(Int(x))
     :skipped => is_skipped(alphabet, byte)
     :foreign => is_foreign(alphabet, byte)
   }

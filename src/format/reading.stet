@@ -104,9 +104,12 @@ inline fn Format.scan(self, typed: [u8]) -> Scan fails BadTicket {
 
     proof power_grows_with_exponent(alphabet.size, scan.found, @length - 1)
     match @meanings[byte] {
-      :symbol(x, character) => {
+      :skipped => {}  // Testing this first keeps a long run of spaces fast.
+      // Everything before this is ASCII, so `at` counts characters as well as bytes.
+      :foreign => fail :not_in_alphabet(at)
+      :symbol(x) => {
         if scan.found < @length {
-          scan.padded[max_length + scan.found] = character
+          scan.padded[max_length + scan.found] = alphabet[x]
 
           // The one before this wasn't the last after all, so it joins the serial.
           scan.serial = scan.serial * alphabet.size + scan.check_symbol
@@ -115,9 +118,6 @@ inline fn Format.scan(self, typed: [u8]) -> Scan fails BadTicket {
 
         scan.found += 1
       }
-      :skipped => {}
-      // Everything before this is ASCII, so `at` counts characters as well as bytes.
-      :foreign => fail :not_in_alphabet(at)
     }
   }
 

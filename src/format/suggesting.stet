@@ -51,7 +51,7 @@ fn Format.kept_characters(self, typed: [u8]) -> List<u8>? {
     match @meanings[byte] {
       :skipped => {}
       :foreign => characters.push(byte)
-      :symbol(_, character) => characters.push(character)
+      :symbol(x) => characters.push(@checker.alphabet[x])
     }
 
     if characters.size > @length + 1 { return none }
