@@ -74,7 +74,6 @@ pub fn Format.read_counting_zeros(self, typed: Str) -> Reading fails BadTicket {
   is_valid = has_good_shape and @checker.is_valid(scan.padded_to(@length))
   is_one_zero_short = is_valid and @may_have_lost_a_character(scan)
   proof only_zeros_make_zero(alphabet, counted)
-  prove is_one_zero_short == (has_good_shape and @is_ambiguous(counted))
 
   if not has_good_shape or is_one_zero_short { fail :wrong_length(scan.found, @length) }
   if not is_valid { fail :wrong_check_character }

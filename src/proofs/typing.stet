@@ -20,6 +20,8 @@ proof fn kept_in_parts(alphabet: [u8], text: [u8], at: Int, size: Int) {
 
   // Each byte is skipped or kept by itself, so the text can be cut anywhere.
   kept_of_joined(alphabet, text[..at], text[at..at + size])
+
+  // It's cut again where the middle part ends.
   kept_of_joined(alphabet, text[..at + size], text[at + size..])
 }
 
